@@ -1,5 +1,6 @@
-import ./blocks { Blocks, Shape }
+import ./blocks { Blocks, Shape, Spot }
 import ./pipeline { Pipeline, Source }
+import ./plain
 
 // Reads declarations that are separated by semicolons, to keep the tests short.
 pub fn pipeline_of(lines: Str) -> Pipeline {
@@ -12,4 +13,13 @@ pub fn blocks_of(sizes: [(Int, Int)]) -> Blocks {
   var blocks = Blocks.new()
   for (width, height) in sizes { blocks.add(Shape { width, height }, 1) }
   blocks
+}
+
+// Whether the spots hold just these blocks, apart from each other and inside the grid.
+pub fn is_arrangement_of(spots: [Spot], sizes: [(Int, Int)], slots: Int) -> Bool {
+  rectangles: List<(Int, Int, Int, Int)> = spots.map(
+    spot => (Int(spot.shape.width), Int(spot.shape.height), Int(spot.slot), Int(spot.part))
+  )
+  rectangles.map(each => (each.0, each.1)).sorted() == sizes.sorted()
+    and plain.lie_apart(rectangles, slots)
 }

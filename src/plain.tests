@@ -38,3 +38,18 @@ fn place(blocks: [(Int, Int)], edit rows: List<Int>, first_position: Int) -> Boo
 expect fewest_slots([]) == 0
 expect fewest_slots([(3, 1), (1, 1), (2, 1), (2, 1)]) == 2
 expect fewest_slots([(2, 2), (2, 2), (2, 2)]) == 4
+
+// Whether rectangles, each given as (width, height, slot, part), lie apart and inside the grid.
+pub fn lie_apart(rectangles: [(Int, Int, Int, Int)], slots: Int) -> Bool {
+  var taken = Set<(Int, Int)>()
+  for (width, height, slot, part) in rectangles {
+    for y in slot..slot + height {
+      for x in part..part + width {
+        if not (0 <= y < slots and 0 <= x < 4) or taken.has((y, x)) { return false }
+        taken.add((y, x))
+      }
+    }
+  }
+
+  true
+}

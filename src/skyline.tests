@@ -1,0 +1,76 @@
+import random
+import ./helpers { SmallHeight, blocks_of, is_arrangement_of }
+import ./plain
+import ./value { Width }
+
+fn outcome_of(sizes: [(Int, Int)], slots: Size, steps: Size = 1_000_000) -> Outcome {
+  var left = steps
+  arrange(blocks_of(sizes), slots, edit left)
+}
+
+fn is_arranged(sizes: [(Int, Int)], slots: Size, steps: Size = 1_000_000) -> Bool {
+  outcome_of(sizes, slots, steps) is :found(spots) and is_arrangement_of(spots, sizes, slots)
+}
+
+fn agrees_with_plain(sizes: [(Int, Int)]) -> Bool {
+  slots = plain.fewest_slots(sizes)
+  is_arranged(sizes, slots) and (slots == 0 or outcome_of(sizes, slots - 1) is :impossible)
+}
+
+test "it agrees with the plain version" (drawn: List<(Width, SmallHeight)>) {
+  expect agrees_with_plain(drawn.first_items(6).map(((w, h)) => (Int(w), Int(h))))
+}
+
+// Tries every way of adding up to `more` blocks, each with a number from `first` to 11.
+fn try_all(edit sizes: List<(Int, Int)>, first: Int, more: Int) {
+  expect agrees_with_plain(sizes)
+  if more == 0 { return }
+  for number in first..12 {
+    sizes.push((number / 4 + 1, number % 4 + 1))
+    try_all(edit sizes, number, more - 1)
+    _ = sizes.pop()
+  }
+}
+
+test "it agrees with the plain version on all sets of up to five small blocks" {
+  set_time_limit(120s)
+  var sizes = List<(Int, Int)>()
+  try_all(edit sizes, 0, 5)
+}
+
+// Drops random blocks into a grid wherever they fit, which leaves it nearly full, with some holes.
+fn scattered_blocks(seed: u64, slots: Int) -> List<(Int, Int)> {
+  var rng = random.new(seed), rectangles = List<(Int, Int, Int, Int)>()
+  for _ in 0..300 {
+    rectangles.push((1 + rng.below(3), 2 + rng.below(6), rng.below(slots), rng.below(4)))
+    if not plain.lie_apart(rectangles, slots) { _ = rectangles.pop() }
+  }
+
+  rectangles.map(each => (each.0, each.1))
+}
+
+test "blocks that were taken out of a grid are fitted back into it" {
+  set_time_limit(120s)
+  for seed in 0..200 { expect is_arranged(scattered_blocks(u64(seed), 20), 20) }
+}
+
+test "a pinwheel is found, though no straight cut divides it" {
+  expect is_arranged([(3, 2), (1, 5), (3, 4), (1, 7), (2, 3)], 9)
+}
+
+test "with room to stack every block, the first try succeeds" (drawn: List<(Width, SmallHeight)>) {
+  sizes = drawn.map(((w, h)) => (Int(w), Int(h)))
+  expect is_arranged(sizes, sizes.sum(size => size.1), steps: 0)
+}
+
+test "running out of steps isn't taken for a shortage" {
+  sizes = [(2, 3), (2, 3), (2, 2), (2, 2), (2, 2)]
+  expect outcome_of(sizes, 6, steps: 0) is :gave_up
+  expect is_arranged(sizes, 6)
+}
+
+test "there can be too many kinds to remember dead ends" {
+  sizes = List.filled_by(80, i => (2, i + 1))
+  expect Search.new(blocks_of(sizes)).dead_ends is none
+  expect is_arranged(sizes, 1620)
+}

@@ -1,0 +1,87 @@
+// Arranges the blocks of one blending mode in as few slots as the search can find.
+import ./blocks { Arrangement, Blocks, Bound, Shape, Spot }
+import ./skyline
+import ./value { parts_per_slot }
+
+const single = Shape { width: 1, height: 1 }
+
+// The arrangement is known to be the shortest if it meets the bound.
+pub data Best { arrangement: Arrangement, bound: Bound }
+
+pub type Outcome = found(Arrangement) | impossible | gave_up
+
+pub fn shortest(blocks: Blocks, edit steps: Size) -> Best {
+  :found(first) = fit(blocks, blocks.stacked_height(), edit steps)
+    else panic("blocks always fit when there's room to stack them")
+  var best = Best { arrangement: first, bound: blocks.lower_bound() }
+
+  var low = best.bound.slots
+  while low < best.arrangement.slots {
+    slots = (low + best.arrangement.slots - 1) / 2
+    match fit(blocks, slots, edit steps) {
+      :found(arrangement) => best.arrangement = arrangement
+      :impossible => {
+        low = slots + 1
+        best.bound = Bound { slots: low, reason: :tried }
+      }
+      :gave_up => low = slots + 1
+    }
+  }
+
+  best
+}
+
+// Uses at most half of the steps that are left, so that a hard question doesn't starve later ones.
+pub fn fit(blocks: Blocks, slots: Size, edit steps: Size) -> Outcome {
+  if blocks.lower_bound().slots > slots { return :impossible }
+
+  // Two kinds of block need no search. Nothing can lie beside one that fills its slots, so those go
+  // first. Single parts fit in any gap, so they go last.
+  var spots = List<Spot>(), awkward = Blocks.new(), filled = 0
+  for shape, count in blocks.counts {
+    if shape.width == parts_per_slot {
+      for _ in 0..count {
+        spots.push(Spot { shape, slot: filled, part: 0 })
+        filled += shape.height
+      }
+    } else if shape != single {
+      awkward.add(shape, count)
+    }
+  }
+
+  var allowance: Size = steps.ceil_div(2)
+  steps -= allowance
+  outcome = skyline.arrange(awkward, slots - filled, edit allowance)
+  steps += allowance
+
+  match outcome {
+    :found(found) => for spot in found { spots.push(Spot { ..spot, slot: filled + spot.slot }) }
+    :impossible => return :impossible
+    :gave_up => return :gave_up
+  }
+
+  add_singles(edit spots, blocks.counts.get(single) else 0)
+  :found(Arrangement { slots: slots_used(spots), spots })
+}
+
+// Puts single parts in the first gaps, and then in new slots.
+fn add_singles(edit spots: List<Spot>, count: Size) {
+  // Each slot has a bit for each part that's taken.
+  var taken = List.filled(slots_used(spots) + count.ceil_div(parts_per_slot), u8(0))
+  for spot in spots {
+    mask = u8(((1 << spot.shape.width) - 1) << spot.part)
+    for slot in spot.slot..spot.slot + spot.shape.height { taken[slot] |= mask }
+  }
+
+  var slot = 0
+  for _ in 0..count {
+    while taken[slot] == 0b1111 { slot += 1 }
+    part = (~taken[slot]).trailing_zeros()
+    taken[slot] |= 1 << part
+    spots.push(Spot { shape: single, slot, part })
+  }
+}
+
+fn slots_used(spots: [Spot]) -> Size {
+  spots.map(spot => spot.slot + spot.shape.height).max() else 0
+}

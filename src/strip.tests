@@ -1,0 +1,38 @@
+import ./helpers { SmallHeight, blocks_of, is_arrangement_of }
+import ./plain
+import ./value { Width }
+
+fn best_of(sizes: [(Int, Int)], steps: Size) -> Best {
+  var left = steps
+  best = shortest(blocks_of(sizes), edit left)
+  expect is_arrangement_of(best.arrangement.spots, sizes, best.arrangement.slots)
+  best
+}
+
+test "it finds the fewest slots, and knows it" (drawn: List<(Width, SmallHeight)>) {
+  sizes = drawn.first_items(6).map(((w, h)) => (Int(w), Int(h)))
+  best = best_of(sizes, 100_000)
+  expect best.arrangement.slots == plain.fewest_slots(sizes)
+  expect best.bound.slots == best.arrangement.slots
+}
+
+test "with few steps, the bound is still true" (drawn: List<(Width, SmallHeight)>, steps: u8) {
+  sizes = drawn.first_items(6).map(((w, h)) => (Int(w), Int(h)))
+  expect best_of(sizes, Int(steps) % 8).bound.slots <= plain.fewest_slots(sizes)
+}
+
+test "single parts fill the gaps before they take a new slot" {
+  sizes = [(4, 1), (3, 2), (1, 1), (1, 1), (1, 1)]
+  expect best_of(sizes[..4], 0).arrangement.slots == 3
+  expect best_of(sizes, 0).arrangement.slots == 4
+}
+
+test "the search can show that more slots are needed than any count suggests" {
+  expect best_of([(2, 2), (2, 2), (2, 2)], 100).bound == Bound { slots: 4, reason: :tried }
+}
+
+test "a longer search improves on the first try" {
+  sizes = [(2, 3), (2, 3), (2, 2), (2, 2), (2, 2)]
+  expect best_of(sizes, 0).arrangement.slots == 7 and best_of(sizes, 0).bound.slots == 6
+  expect best_of(sizes, 100).arrangement.slots == 6
+}

@@ -1,0 +1,274 @@
+// The rules that every packing has to keep. The search only proposes placements, and nothing can be
+// printed until they've passed the check here.
+import ./link { Varying }
+import ./piece { Component, Piece, Placement }
+import ./value { Blend, ValueType, parts_per_slot }
+
+// `placements[v]` has the pieces of `varyings[v]`.
+pub type Layout {
+  pub readonly varyings: List<Varying>,
+  pub readonly placements: List<List<Placement>>,
+  pub readonly slots: Size,
+}
+  claim @placements.size == @varyings.size
+  // Nothing is lost, and nothing lies outside the grid.
+  claim every v, varying in @varyings {
+    has_each_component_once(varying.value_type, @placements[v])
+  }
+  claim every pieces in @placements {
+    every placement in pieces { placement.end_slot() <= @slots and placement.end_part() <= 4 }
+  }
+  // Nothing is overwritten, and no slot has two blending modes.
+  claim shares_slots_safely(@varyings, @placements)
+  // Each piece of an indexed array has all of its elements, so they're equally spaced.
+  claim every v, varying in @varyings {
+    every placement in @placements[v] {
+      if varying.is_indexed {
+        every element in 0..varying.value_type.elements() { placement.piece.elements.has(element) }
+      }
+    }
+  }
+  // Without permission, no vector or matrix is divided between pieces.
+  claim every v, varying in @varyings {
+    every placement in @placements[v] {
+      if not varying.may_split {
+        every column in 0..varying.value_type.columns { placement.piece.columns.has(column) }
+          and every row in 0..varying.value_type.rows { placement.piece.rows.has(row) }
+      }
+    }
+  }
+
+spec fn has_each_component_once(value_type: ValueType, placements: [Placement]) -> Bool {
+  every component: Component {
+    if Piece.whole(value_type).has(component) { is_in_one_piece(component, placements) }
+  }
+}
+
+spec fn is_in_one_piece(component: Component, placements: [Placement]) -> Bool {
+  any i in 0..placements.size {
+    every j in 0..placements.size { placements[j].piece.has(component) == (j == i) }
+  }
+}
+
+spec fn shares_slots_safely(varyings: [Varying], placements: [List<Placement>]) -> Bool {
+  placements.size == varyings.size and every v in 0..varyings.size {
+    every w in 0..varyings.size {
+      every i, a in placements[v] {
+        every j, b in placements[w] {
+          v == w and i == j or can_coexist(a, varyings[v].blend, b, varyings[w].blend)
+        }
+      }
+    }
+  }
+}
+
+// Two pieces that reach the same slot are blended alike, and have no part in common.
+spec fn can_coexist(a: Placement, a_blend: Blend, b: Placement, b_blend: Blend) -> Bool {
+  if a.slot < b.end_slot() and b.slot < a.end_slot() {
+    a_blend == b_blend and (a.end_part() <= b.part or b.end_part() <= a.part)
+  } else {
+    true
+  }
+}
+
+fn is_in_grid(placement: Placement, slots: Size) -> Bool {
+  placement.end_slot() <= slots and placement.end_part() <= parts_per_slot
+}
+
+fn is_permitted_cut(varying: Varying, piece: Piece) -> Bool {
+  whole = Piece.whole(varying.value_type)
+  keeps_spacing = not varying.is_indexed or piece.elements == whole.elements
+  is_split = piece.columns != whole.columns or piece.rows != whole.rows
+  piece.is_within(whole) and keeps_spacing and (varying.may_split or not is_split)
+}
+
+// Returns none if the placements break a rule.
+pub fn Layout.checked(
+  take varyings: List<Varying>,
+  take placements: List<List<Placement>>,
+  slots: Size,
+) -> Layout? {
+  claim if result is some(layout) { layout.varyings == old varyings and layout.slots == slots }
+
+  if placements.size != varyings.size { return none }
+  for v, varying in varyings {
+    for placement in placements[v] {
+      if not is_in_grid(placement, slots) { return none }
+      if not is_permitted_cut(varying, placement.piece) { return none }
+    }
+
+    if not check_components(varying.value_type, placements[v]) { return none }
+  }
+
+  if not check_slots(varyings, placements, slots) { return none }
+  Layout { varyings, placements, slots }
+}
+
+// Both checks take linear time. They write each piece's number over all that it covers, and then
+// see that no piece was written over.
+fn check_components(value_type: ValueType, placements: [Placement]) -> Bool {
+  claim if result { has_each_component_once(value_type, placements) }
+
+  holders = mark_holders(value_type, placements)
+  if not is_covered(value_type, holders, placements) { return false }
+  if not all_hold(value_type, holders, placements) { return false }
+
+  prove every component: Component {
+    if Piece.whole(value_type).has(component) { is_in_one_piece(component, placements) }
+  } by {
+    one_holder(value_type, holders, placements, component)
+  }
+
+  true
+}
+
+fn all_hold(value_type: ValueType, holders: [Int], placements: [Placement]) -> Bool {
+  every i, placement in placements { holds(value_type, holders, placement.piece, i) }
+}
+
+fn is_covered(value_type: ValueType, holders: [Int], placements: [Placement]) -> Bool {
+  every element in 0..value_type.elements() {
+    every column in 0..value_type.columns {
+      every row in 0..value_type.rows {
+        holders.get(position(value_type, element, column, row)) is some(i)
+          and placements.get(i) is some(holder)
+          and holder.piece.has(Component { element, column, row })
+      }
+    }
+  }
+}
+
+proof fn one_holder(value_type: ValueType, holders: [Int], placements: [Placement], c: Component) {
+  require is_covered(value_type, holders, placements), all_hold(value_type, holders, placements)
+  require Piece.whole(value_type).has(c)
+  claim is_in_one_piece(c, placements)
+
+  at = position(value_type, c.element, c.column, c.row)
+  prove 0 <= at < holders.size
+  i = holders[at]
+  prove 0 <= i < placements.size and placements[i].piece.has(c)
+  prove every j in 0..placements.size {
+    if placements[j].piece.has(c) { j == i }
+  } by {
+    prove holds(value_type, holders, placements[j].piece, j)
+  }
+}
+
+fn mark_holders(value_type: ValueType, placements: [Placement]) -> List<Int> {
+  var holders = List.filled(value_type.part_count(), 0)
+  for i, placement in placements {
+    piece = placement.piece
+    for element in piece.elements.start..piece.elements.end() {
+      for column in piece.columns.start..piece.columns.end() {
+        for row in piece.rows.start..piece.rows.end() {
+          holders[position(value_type, element, column, row)] = i
+        }
+      }
+    }
+  }
+
+  holders
+}
+
+fn holds(value_type: ValueType, holders: [Int], piece: Piece, holder: Int) -> Bool {
+  every element in piece.elements.start..piece.elements.end() {
+    every column in piece.columns.start..piece.columns.end() {
+      every row in piece.rows.start..piece.rows.end() {
+        holders.get(position(value_type, element, column, row)) == holder
+      }
+    }
+  }
+}
+
+fn position(value_type: ValueType, element: Int, column: Int, row: Int) -> Int {
+  (element * value_type.columns + column) * value_type.rows + row
+}
+
+// A slot's blending mode, and the indexes in `placements` of the piece that's in each part.
+type Slot { blend: Blend = :flat, owners: [(Int, Int); parts_per_slot] = [(0, 0); parts_per_slot] }
+
+fn check_slots(varyings: [Varying], placements: [List<Placement>], slots: Size) -> Bool {
+  require placements.size == varyings.size
+  claim if result { shares_slots_safely(varyings, placements) }
+
+  grid = mark_slots(varyings, placements, slots)
+  if not all_own(grid, varyings, placements) { return false }
+
+  prove every v in 0..varyings.size {
+    every w in 0..varyings.size {
+      every i, a in placements[v] {
+        every j, b in placements[w] {
+          v == w and i == j or can_coexist(a, varyings[v].blend, b, varyings[w].blend)
+        }
+      }
+    }
+  } by {
+    each_owns(grid, varyings, placements, v, i)
+    each_owns(grid, varyings, placements, w, j)
+    owners_coexist(grid, a, varyings[v].blend, (v, i), b, varyings[w].blend, (w, j))
+  }
+
+  true
+}
+
+fn mark_slots(varyings: [Varying], placements: [List<Placement>], slots: Size) -> List<Slot> {
+  var grid = List.filled(slots, Slot {})
+  for v, varying in varyings {
+    for i, placement in placements[v] {
+      for slot in placement.slot..placement.end_slot() {
+        grid[slot].blend = varying.blend
+        for part in placement.part..placement.end_part() { grid[slot].owners[part] = (v, i) }
+      }
+    }
+  }
+
+  grid
+}
+
+fn all_own(grid: [Slot], varyings: [Varying], placements: [List<Placement>]) -> Bool {
+  every v, varying in varyings {
+    every i, placement in placements[v] { owns(grid, placement, varying.blend, (v, i)) }
+  }
+}
+
+proof fn each_owns(
+  grid: [Slot],
+  varyings: [Varying],
+  placements: [List<Placement>],
+  v: Size,
+  i: Size,
+) {
+  require placements.size == varyings.size, v < placements.size, i < placements[v].size
+  require all_own(grid, varyings, placements)
+  claim owns(grid, placements[v][i], varyings[v].blend, (v, i))
+}
+
+fn owns(grid: [Slot], placement: Placement, blend: Blend, owner: (Int, Int)) -> Bool {
+  is_in_grid(placement, grid.size) and every slot in placement.slot..placement.end_slot() {
+    grid[slot].blend == blend
+      and every part in placement.part..placement.end_part() { grid[slot].owners[part] == owner }
+  }
+}
+
+// If two placements met, then the first cell that they share would have two owners.
+proof fn owners_coexist(
+  grid: [Slot],
+  a: Placement,
+  a_blend: Blend,
+  a_owner: (Int, Int),
+  b: Placement,
+  b_blend: Blend,
+  b_owner: (Int, Int),
+) {
+  require owns(grid, a, a_blend, a_owner), owns(grid, b, b_blend, b_owner)
+  claim a_owner == b_owner or can_coexist(a, a_blend, b, b_blend)
+
+  slot = max(a.slot, b.slot)
+  part = max(a.part, b.part)
+  if slot < min(a.end_slot(), b.end_slot()) {
+    prove grid[slot].blend == a_blend and grid[slot].blend == b_blend
+    if part < min(a.end_part(), b.end_part()) {
+      prove grid[slot].owners[part] == a_owner and grid[slot].owners[part] == b_owner
+    }
+  }
+}

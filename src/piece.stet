@@ -1,0 +1,80 @@
+// The pieces that values are cut into, and where each number of a placed piece lies.
+import ./blocks { Shape }
+import ./value { Length, ValueType, Width, max_length }
+
+pub type Index = Int where 0 <= it < max_length
+
+pub data Span { start: Index, size: Length }
+
+// One number of a value.
+pub data Component { element: Int, column: Int, row: Int }
+
+// One part of one slot.
+pub data Cell { slot: Int, part: Int }
+
+// The components of a value that have these elements, columns and rows.
+pub data Piece { elements: Span, columns: Span, rows: Span }
+
+// A piece's columns lie in consecutive slots, element after element, and its rows lie in
+// consecutive parts.
+pub data Placement { piece: Piece, slot: Size, part: Size }
+
+pub fn Span.end(self) -> Int { @start + @size }
+
+pub fn Span.has(self, n: Int) -> Bool { @start <= n < @end() }
+
+fn Span.is_within(self, other: Span) -> Bool { other.start <= @start and @end() <= other.end() }
+
+pub fn Piece.whole(value_type: ValueType) -> Piece {
+  Piece {
+    elements: Span { start: 0, size: value_type.elements() },
+    columns: Span { start: 0, size: value_type.columns },
+    rows: Span { start: 0, size: value_type.rows },
+  }
+}
+
+pub fn Piece.has(self, component: Component) -> Bool {
+  @elements.has(component.element) and @columns.has(component.column) and @rows.has(component.row)
+}
+
+pub fn Piece.is_within(self, other: Piece) -> Bool {
+  @elements.is_within(other.elements)
+    and @columns.is_within(other.columns)
+    and @rows.is_within(other.rows)
+}
+
+pub fn Piece.height(self) -> Int { @elements.size * @columns.size }
+
+pub fn Piece.shape(self) -> Shape { Shape { width: Width(@rows.size), height: @height() } }
+
+pub fn Placement.cell_of(self, component: Component) -> Cell {
+  element = component.element - @piece.elements.start
+  column = component.column - @piece.columns.start
+  row = component.row - @piece.rows.start
+  Cell { slot: @slot + element * @piece.columns.size + column, part: @part + row }
+}
+
+pub fn Placement.end_slot(self) -> Int { @slot + @piece.height() }
+
+pub fn Placement.end_part(self) -> Int { @part + @piece.rows.size }
+
+// A placement keeps each of its components inside its own slots and parts, and never puts two of
+// them in one cell. So placements that don't overlap can't overwrite anything.
+pub proof fn components_lie_apart(placement: Placement, a: Component, b: Component) {
+  require placement.piece.has(a), placement.piece.has(b)
+
+  claim placement.slot <= placement.cell_of(a).slot < placement.end_slot()
+  claim placement.part <= placement.cell_of(a).part < placement.end_part()
+  claim if a != b { placement.cell_of(a) != placement.cell_of(b) }
+}
+
+// Within a placement, every element is the same number of slots past the one before, and in the
+// same parts.
+pub proof fn elements_are_equally_spaced(placement: Placement, a: Component, b: Component) {
+  require placement.piece.has(a), placement.piece.has(b)
+  require a.column == b.column, a.row == b.row
+
+  claim placement.cell_of(b).part == placement.cell_of(a).part
+  claim placement.cell_of(b).slot - placement.cell_of(a).slot
+    == (b.element - a.element) * placement.piece.columns.size
+}

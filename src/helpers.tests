@@ -1,4 +1,5 @@
 import ./blocks { Blocks, Shape, Spot }
+import ./link { Varying }
 import ./pipeline { Pipeline, Source }
 import ./plain
 
@@ -22,4 +23,19 @@ pub fn is_arrangement_of(spots: [Spot], sizes: [(Int, Int)], slots: Int) -> Bool
   )
   rectangles.map(each => (each.0, each.1)).sorted() == sizes.sorted()
     and plain.lie_apart(rectangles, slots)
+}
+
+// Declares these outputs, with one consumer that reads them all.
+pub fn all_read(outputs: Str) -> Text {
+  var producer = "producer p", consumer = "consumer c"
+  for output in outputs.split(';') {
+    producer.add("; out {output}")
+    consumer.add("; in {output.replace(" split", "")}")
+  }
+
+  "{producer}; {consumer}"
+}
+
+pub fn varyings_of(outputs: Str) -> List<Varying> {
+  link.link(pipeline_of(all_read(outputs))).varyings
 }

@@ -1,0 +1,42 @@
+import ./helpers { varyings_of }
+
+fn packed(outputs: Str, slots: Size = 16, steps: Size = 100_000) -> Packing {
+  pack(varyings_of(outputs), Limits { slots, steps })
+}
+
+fn slots_for(outputs: Str) -> Size {
+  packing = packed(outputs)
+  expect packing.least == packing.layout.slots
+  packing.layout.slots
+}
+
+test "values share a slot only if they're blended alike" {
+  expect slots_for("a vec3; b float") == 1
+  expect slots_for("a vec3 flat; b int") == 1
+  expect slots_for("a vec3; b float {each("flat", "smooth-centroid", "noperspective")}") == 2
+}
+
+test "a matrix keeps its columns together, and leaves room beside them" {
+  expect slots_for("a mat3; b float; c float; d float") == 3
+  expect slots_for("a mat2; b mat2; c mat2") == 4
+}
+
+test "an array's elements only have to be spaced equally if it's indexed" {
+  expect slots_for("a float[8]") == 2
+  expect slots_for("a float[8] indexed") == 8
+  expect slots_for("a float[8] indexed; b mat2x3[4] indexed") == 8
+}
+
+test "values that just fit are packed, and one more part is a shortage" {
+  expect packed("a mat4[4]").layout.slots == 16
+  expect packed("a mat4[4]; b float") fails Shortage { found: none, .. }
+  expect packed("a mat2[3]", slots: 3) fails Shortage { found: some(4), .. }
+}
+
+test "the longest array is a shortage, and isn't listed element by element" {
+  expect packed("a mat4[2147483647] {each("", "indexed")}") fails Shortage { found: none, .. }
+}
+
+test "no values need no slots" {
+  expect pack([], Limits { slots: 0, steps: 0 }).layout.slots == 0
+}

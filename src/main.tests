@@ -1,0 +1,71 @@
+// These tests run the real main on a simulated machine.
+import server/scenarios { CommandResult, run_command, start_command }
+
+const skin: [u8] = embed "../examples/skin.pack"
+const skin_maps: [u8] = embed "../examples/skin.out"
+
+fn with_tool(scene: fn()) {
+  files: List<(Str, [u8])> = [
+    ("skin.pack", skin),
+    ("vertex", "producer v\nout bones mat2x3[3]\nout tint vec2[2]\n"),
+    ("pixel", "consumer p\nin bones mat2x3[3] indexed\n"),
+    ("wrong", "consumer w\nin tint vec2\n"),
+  ]
+  scenarios.run(main, autostart: false, files: files, scene)
+}
+
+fn refusal(message: Str) -> CommandResult {
+  CommandResult { exit_code: 2, stderr: "slotpack: {message}\n" }
+}
+
+test "the example prints its maps, from a file or from standard input" with scenarios {
+  with_tool(() => {
+    expected = CommandResult { stdout: skin_maps.utf8_lossy() }
+    expect run_command("skin.pack") == expected
+    expect run_command("", input: skin.utf8_lossy()) == expected
+  })
+}
+
+test "each stage can have a file of its own, in any order" with scenarios {
+  with_tool(() => {
+    lines = "  bones[i][0]  slot[0+2*i].xyz  smooth\n  bones[i][1]  slot[1+2*i].xyz  smooth\n"
+    result = run_command("vertex pixel")
+    expect result.stdout.ends_with("\nproducer v\n{lines}\nconsumer p\n{lines}")
+    expect run_command("pixel vertex") == result
+  })
+}
+
+test "a stage may read nothing" with scenarios {
+  with_tool(() => {
+    expect run_command("--slots 0", input: "producer v\nconsumer p").stdout
+      == "Used 0 of 0 slots, which is the fewest possible.\n\nproducer v\n\nconsumer p\n"
+  })
+}
+
+test "a packing that may not be the tightest says so" with scenarios {
+  with_tool(() => {
+    values = ["a mat3x2", "b mat3x2", "c mat2[3]"]
+    input = "producer v\nout {values.join("\nout ")}\nconsumer p\nin {values.join("\nin ")}"
+    expect run_command("--steps 0", input: input).stdout
+      .starts_with("Used 7 of 16 slots. The search ran out of steps before it could rule out 6.\n")
+    expect run_command("", input: input).stdout.starts_with("Used 6 of 16 slots, which is the")
+  })
+}
+
+test "bad input prints no maps" with scenarios {
+  with_tool(() => {
+    expect run_command("nothing") == refusal("nothing: no such file or folder")
+    expect run_command("vertex") == refusal("there's no consumer")
+    expect run_command("vertex wrong")
+      == refusal("wrong:2: `tint vec2 smooth` doesn't match `tint vec2[2] smooth`, at vertex:3")
+    expect run_command("--slots -1 skin.pack").exit_code == 2
+  })
+}
+
+test "a reader that goes away is told apart from a shortage" with scenarios {
+  with_tool(() => {
+    process = start_command("skin.pack")
+    process.close_output()
+    expect process.wait_for_exit(1m) == 4
+  })
+}

@@ -28,6 +28,8 @@ pub fn Blocks.new() -> Blocks { Blocks {} }
 
 pub fn Blocks.add(edit self, shape: Shape, count: Size) { @counts.get_or_insert(shape, 0) += count }
 
+pub fn Blocks.remove(edit self, shape: Shape, count: Size) { @counts[shape] -= count }
+
 pub fn Blocks.area(self) -> Size { @counts.map((shape, count) => shape.area() * count).sum() }
 
 // The slots that the blocks would take if none lay beside another.

@@ -78,8 +78,16 @@ fn is_in_grid(placement: Placement, slots: Size) -> Bool {
 fn is_permitted_cut(varying: Varying, piece: Piece) -> Bool {
   whole = Piece.whole(varying.value_type)
   keeps_spacing = not varying.is_indexed or piece.elements == whole.elements
-  is_split = piece.columns != whole.columns or piece.rows != whole.rows
-  piece.is_within(whole) and keeps_spacing and (varying.may_split or not is_split)
+  keeps_together = varying.may_split or not splits(piece, varying.value_type)
+  piece.is_within(whole) and keeps_spacing and keeps_together
+}
+
+fn splits(piece: Piece, value_type: ValueType) -> Bool {
+  piece.columns.size < value_type.columns or piece.rows.size < value_type.rows
+}
+
+pub fn Layout.is_split(self, index: Size) -> Bool {
+  @placements[index].any(placement => splits(placement.piece, @varyings[index].value_type))
 }
 
 // Returns none if the placements break a rule.

@@ -69,3 +69,18 @@ test "a reader that goes away is told apart from a shortage" with scenarios {
     expect process.wait_for_exit(1m) == 4
   })
 }
+
+test "a split value has a line for each piece" with scenarios {
+  with_tool(() => {
+    input = "producer v\nout a mat3\nout b vec3 split\nconsumer p\nin a mat3\nconsumer q\nin b vec3"
+    printed = run_command("", input: input).stdout
+    expect printed.starts_with("Used 3 of 16 slots, which is the fewest possible.\nSplit b.\n")
+    expect printed.ends_with("""
+      consumer q
+        b.x   slot[0].w    smooth
+        b.y   slot[1].w    smooth
+        b.z   slot[2].w    smooth
+
+      """)
+  })
+}

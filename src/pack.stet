@@ -1,10 +1,10 @@
 // Packs varyings into slots. Blending modes can't share a slot, so each mode is packed by itself,
 // into a run of slots of its own.
-import ./blocks { Arrangement, Blocks, Bound, Shape }
+import ./blocks { Blocks, Bound }
 import ./layout { Layout }
 import ./link { Varying }
 import ./piece { Piece, Placement, Span }
-import ./strip
+import ./split { Item, Plan }
 import ./value { Blend }
 
 // `steps` is how many moves each search may take back.
@@ -18,9 +18,6 @@ pub data Need { blend: Blend, members: List<Size>, bound: Bound }
 
 // `found` is the fewest slots that the search reached, or none if the bounds alone were too high.
 pub data Shortage { needs: List<Need>, found: Size? }
-
-// A piece, and the index of the varying that it's from.
-data Item { owner: Size, piece: Piece }
 
 pub fn least_slots(needs: [Need]) -> Size { needs.sum(need => need.bound.slots) }
 
@@ -36,11 +33,10 @@ pub fn pack(varyings: [Varying], limits: Limits) -> Packing {
   var placements = List.filled(varyings.size, List<Placement>()), slots: Size = 0
   for edit need in needs {
     items = need.members.flat_map(owner => whole_items(varyings[owner], owner))
-    var steps = limits.steps
-    best = strip.shortest(blocks_of(items), edit steps)
-    place(items, best.arrangement, slots, edit placements)
-    need.bound = best.bound
-    slots += best.arrangement.slots
+    plan = split.plan(items, limits.steps)
+    place(plan, slots, edit placements)
+    need.bound = plan.bound
+    slots += plan.arrangement.slots
   }
 
   if slots > limits.slots { fail Shortage { needs, found: slots } }
@@ -55,7 +51,7 @@ fn estimate_needs(varyings: [Varying]) -> List<Need> {
     for index, varying in varyings {
       if varying.blend != blend { continue }
       members.push(index)
-      blocks.add(first_piece(varying).shape(), piece_count(varying))
+      split.add_finest(edit blocks, first_piece(varying), varying.may_split, piece_count(varying))
     }
 
     if members.size > 0 {
@@ -79,27 +75,17 @@ fn first_piece(varying: Varying) -> Piece {
 fn whole_items(varying: Varying, owner: Size) -> List<Item> {
   first = first_piece(varying)
   List.filled_by(piece_count(varying), start => {
-    Item { owner, piece: Piece { ..first, elements: Span { ..first.elements, start } } }
+    piece = Piece { ..first, elements: Span { ..first.elements, start } }
+    Item { owner, piece, may_split: varying.may_split }
   })
-}
-
-fn blocks_of(items: [Item]) -> Blocks {
-  var blocks = Blocks.new()
-  for item in items { blocks.add(item.piece.shape(), 1) }
-  blocks
 }
 
 // Gives each item a spot of its shape. Earlier items get earlier spots, so that a map reads in
 // order.
-fn place(
-  items: [Item],
-  arrangement: Arrangement,
-  first_slot: Size,
-  edit placements: List<List<Placement>>,
-) {
-  last_first = arrangement.spots.sorted_by(spot => (-spot.slot, -spot.part))
+fn place(plan: Plan, first_slot: Size, edit placements: List<List<Placement>>) {
+  last_first = plan.arrangement.spots.sorted_by(spot => (-spot.slot, -spot.part))
   var free = last_first.group_by(spot => spot.shape)
-  for item in items {
+  for item in plan.items.sorted_by(item => (item.owner, item.piece.first())) {
     spot = free[item.piece.shape()].pop() else panic("an arrangement has a spot for each block")
     placement = Placement { piece: item.piece, slot: first_slot + spot.slot, part: spot.part }
     placements[item.owner].push(placement)

@@ -40,3 +40,34 @@ test "the longest array is a shortage, and isn't listed element by element" {
 test "no values need no slots" {
   expect pack([], Limits { slots: 0, steps: 0 }).layout.slots == 0
 }
+
+// The number of pieces that each value ends up in.
+fn piece_counts(outputs: Str) -> List<Int> {
+  packed(outputs).layout.placements.map(each => each.size)
+}
+
+test "a value is split only if that's permitted" {
+  expect slots_for("a vec3[3]; b vec3") == 4
+  expect slots_for("a vec3[3]; b vec3 split") == 3
+  expect piece_counts("a vec3[3]; b vec3 split") == [3, 3]
+}
+
+test "a permitted split that saves no slot isn't made" {
+  expect piece_counts("a vec3 split; b vec3 split; c mat4 split") == [1, 1, 1]
+}
+
+test "no more is split than the saving needs" {
+  expect piece_counts("a vec3 split; b vec3 split; c vec3 split; d vec3 split") == [1, 1, 1, 3]
+  expect piece_counts("a vec3[8] split") == [6 + 2 * 3]
+}
+
+test "a split matrix keeps whole columns where it can" {
+  expect slots_for("a mat4x2 split") == 2 and piece_counts("a mat4x2 split") == [4]
+}
+
+test "an indexed array is split lengthwise" {
+  outputs = "a mat2[3] indexed split"
+  expect slots_for(outputs) == 3
+  expect packed(outputs).layout.placements[0].map(each => each.piece.elements.size) == [3, 3]
+  expect slots_for("a float[8] indexed split") == 8
+}

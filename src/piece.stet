@@ -25,6 +25,10 @@ pub fn Span.has(self, n: Int) -> Bool { @start <= n < @end() }
 
 fn Span.is_within(self, other: Span) -> Bool { other.start <= @start and @end() <= other.end() }
 
+fn Span.singles(self) -> List<Span> {
+  List.filled_by(@size, i => Span { start: @start + i, size: 1 })
+}
+
 pub fn Piece.whole(value_type: ValueType) -> Piece {
   Piece {
     elements: Span { start: 0, size: value_type.elements() },
@@ -32,6 +36,8 @@ pub fn Piece.whole(value_type: ValueType) -> Piece {
     rows: Span { start: 0, size: value_type.rows },
   }
 }
+
+pub fn Piece.first(self) -> (Int, Int, Int) { (@elements.start, @columns.start, @rows.start) }
 
 pub fn Piece.has(self, component: Component) -> Bool {
   @elements.has(component.element) and @columns.has(component.column) and @rows.has(component.row)
@@ -46,6 +52,21 @@ pub fn Piece.is_within(self, other: Piece) -> Bool {
 pub fn Piece.height(self) -> Int { @elements.size * @columns.size }
 
 pub fn Piece.shape(self) -> Shape { Shape { width: Width(@rows.size), height: @height() } }
+
+// An atom is one column and one row of a piece. It has all of the piece's elements, so splitting an
+// indexed array doesn't upset its spacing.
+pub fn Piece.atom_shape(self) -> Shape { Shape { width: 1, height: @elements.size } }
+
+pub fn Piece.atom_count(self) -> Int { @columns.size * @rows.size }
+
+// Cuts a matrix into its columns, or a vector into its atoms.
+pub fn Piece.divide(self) -> List<Piece> {
+  if @columns.size > 1 {
+    @columns.singles().map(columns => Piece { ..self, columns })
+  } else {
+    @rows.singles().map(rows => Piece { ..self, rows })
+  }
+}
 
 pub fn Placement.cell_of(self, component: Component) -> Cell {
   element = component.element - @piece.elements.start

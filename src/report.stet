@@ -14,6 +14,10 @@ pub fn report(pipeline: Pipeline, interface: Interface, packing: Packing, limits
     if varying.names.size > 1 { text.add("Merged {varying.names.join(" = ")}.\n") }
   }
 
+  for index, varying in interface.varyings {
+    if packing.layout.is_split(index) { text.add("Split {varying.names.join(" = ")}.\n") }
+  }
+
   outputs = maps.producer_map(interface, packing.layout)
   add_map(edit text, "producer {pipeline.producer.name}", outputs)
   for consumer in pipeline.consumers {

@@ -1,0 +1,101 @@
+// Decides which values to split. That costs a shader extra instructions, so it has to save a slot.
+//
+// Whatever fits with some values split also fits when they're cut into atoms: pieces with just one
+// column and one row. So the atoms decide how few slots will do, and then as many as possible are
+// joined again.
+import ./blocks { Arrangement, Blocks, Bound }
+import ./piece { Piece }
+import ./strip
+
+// A piece, and the index of the varying that it's from.
+pub data Item { owner: Size, piece: Piece, may_split: Bool }
+
+// The arrangement has a spot for each item. No way of splitting them beats the bound.
+pub data Plan { items: List<Item>, arrangement: Arrangement, bound: Bound }
+
+pub fn plan(take items: List<Item>, steps: Size) -> Plan {
+  var whole = Blocks.new(), finest = Blocks.new()
+  for item in items {
+    whole.add(item.piece.shape(), 1)
+    add_finest(edit finest, item.piece, item.may_split, 1)
+  }
+
+  unsplit = shortest(whole, steps)
+  if not items.any(item => item.is_divisible()) {
+    return Plan { items, arrangement: unsplit.arrangement, bound: unsplit.bound }
+  }
+
+  var bound = finest.lower_bound()
+  if bound.slots < unsplit.arrangement.slots {
+    atoms = shortest(finest, steps)
+    bound = atoms.bound
+    if atoms.arrangement.slots < unsplit.arrangement.slots {
+      var joiner = Joiner { blocks: finest, arrangement: atoms.arrangement, steps }
+      joined = joiner.join_all(items)
+      return Plan { items: joined, arrangement: joiner.arrangement, bound }
+    }
+  }
+
+  Plan { items, arrangement: unsplit.arrangement, bound }
+}
+
+// Adds the smallest blocks that `count` such pieces may be cut into.
+pub fn add_finest(edit blocks: Blocks, piece: Piece, may_split: Bool, count: Size) {
+  if may_split {
+    blocks.add(piece.atom_shape(), count * piece.atom_count())
+  } else {
+    blocks.add(piece.shape(), count)
+  }
+}
+
+fn shortest(blocks: Blocks, steps: Size) -> strip.Best {
+  var left = steps
+  strip.shortest(blocks, edit left)
+}
+
+fn Item.is_divisible(self) -> Bool { @may_split and @piece.atom_count() > 1 }
+
+// The arrangement always holds just these blocks, and never grows.
+type Joiner { blocks: Blocks, arrangement: Arrangement, steps: Size }
+
+// Takes items whose divisible ones are arranged as atoms, and returns the pieces that they end up
+// in. Large items are joined first, and a matrix that can't be whole may still keep whole columns.
+fn Joiner.join_all(edit self, items: [Item]) -> List<Item> {
+  var done = items.filter(item => not item.is_divisible()), smaller = List<Item>()
+  divisible =
+    items.filter(item => item.is_divisible()).sorted_by(item => -item.piece.shape().area())
+  for _, alike in divisible.group_by(item => (item.piece.shape(), item.piece.atom_shape())) {
+    count = @join_most(alike[0].piece, alike.size)
+    done.extend(alike[..count])
+    for item in alike[count..] {
+      for piece in item.piece.divide() { smaller.push(Item { ..item, piece }) }
+    }
+  }
+
+  if smaller.size > 0 { done.append(@join_all(smaller)) }
+  done
+}
+
+// Joins atoms into as many as `limit` pieces like this one, and returns how many.
+fn Joiner.join_most(edit self, piece: Piece, limit: Size) -> Size {
+  if @join(piece, limit) { return limit }
+
+  var joined: Size = 0, too_many = limit
+  while too_many - joined > 1 {
+    middle = (joined + too_many) / 2
+    if @join(piece, middle - joined) { joined = middle } else { too_many = middle }
+  }
+
+  joined
+}
+
+// Changes nothing but the steps if the joined pieces aren't found to fit.
+fn Joiner.join(edit self, piece: Piece, count: Size) -> Bool {
+  var joined = copy @blocks
+  joined.remove(piece.atom_shape(), count * piece.atom_count())
+  joined.add(piece.shape(), count)
+  :found(arrangement) = strip.fit(joined, @arrangement.slots, edit @steps) else return false
+  @blocks = joined
+  @arrangement = arrangement
+  true
+}

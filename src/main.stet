@@ -4,6 +4,7 @@
 import cli
 import io
 import system
+import ./explain
 import ./link
 import ./pack { Limits }
 import ./pipeline { Source }
@@ -27,6 +28,7 @@ table Exit    | code: u8 {
   packed      | 0
   shortage    | 1
   bad_input   | 2
+  undecided   | 3
   output_lost | 4
 }
 
@@ -37,8 +39,10 @@ fn main() -> u8 {
   interface = link.link(stages) catch e { return complain(:bad_input, e.text()) }
 
   limits = Limits { slots: options.slots, steps: options.steps }
-  packing = pack.pack(interface.varyings, limits) catch _ {
-    return complain(:shortage, "the values weren't packed into {limits.slots} slots")
+  packing = pack.pack(interface.varyings, limits) catch shortage {
+    explanation = explain.explain(shortage, interface.varyings, stages.consumers, limits)
+    io.print_error("slotpack: {explanation}")
+    return if shortage.is_certain(limits) { Exit.shortage.code } else { Exit.undecided.code }
   }
 
   io.write_stdout(report.report(stages, interface, packing, limits)) catch e {

@@ -1,5 +1,6 @@
 // These tests run the real main on a simulated machine.
 import server/scenarios { CommandResult, run_command, start_command }
+import ./helpers { all_read }
 
 const skin: [u8] = embed "../examples/skin.pack"
 const skin_maps: [u8] = embed "../examples/skin.out"
@@ -42,10 +43,12 @@ test "a stage may read nothing" with scenarios {
   })
 }
 
+// These fit in six slots, but not at the first try.
+fn awkward_input() -> Text { all_read("a mat3x2; b mat3x2; c mat2[3]").replace(";", "\n") }
+
 test "a packing that may not be the tightest says so" with scenarios {
   with_tool(() => {
-    values = ["a mat3x2", "b mat3x2", "c mat2[3]"]
-    input = "producer v\nout {values.join("\nout ")}\nconsumer p\nin {values.join("\nin ")}"
+    input = awkward_input()
     expect run_command("--steps 0", input: input).stdout
       .starts_with("Used 7 of 16 slots. The search ran out of steps before it could rule out 6.\n")
     expect run_command("", input: input).stdout.starts_with("Used 6 of 16 slots, which is the")
@@ -82,5 +85,19 @@ test "a split value has a line for each piece" with scenarios {
         b.z   slot[2].w    smooth
 
       """)
+  })
+}
+
+test "a shortage and an unfinished search have their own exit codes, and print no maps"
+    with scenarios {
+  with_tool(() => {
+    short = run_command("--slots 7 skin.pack")
+    expect short.exit_code == 1 and short.stdout == ""
+    expect short.stderr.contains(
+      "  decal_uv = uv  vec2              2 parts  read by lit, outline\n"
+    )
+
+    unfinished = run_command("--slots 6 --steps 0", input: awkward_input())
+    expect unfinished.exit_code == 3 and unfinished.stdout == ""
   })
 }

@@ -1,6 +1,6 @@
 // Packs varyings into slots. Blending modes can't share a slot, so each mode is packed by itself,
 // into a run of slots of its own.
-import ./blocks { Blocks, Bound }
+import ./blocks { Blocks, Bound, Shape }
 import ./layout { Layout }
 import ./link { Varying }
 import ./piece { Piece, Placement, Span }
@@ -20,6 +20,14 @@ pub data Need { blend: Blend, members: List<Size>, bound: Bound }
 pub data Shortage { needs: List<Need>, found: Size? }
 
 pub fn least_slots(needs: [Need]) -> Size { needs.sum(need => need.bound.slots) }
+
+// If it isn't certain, a longer search might find a packing.
+pub fn Shortage.is_certain(self, limits: Limits) -> Bool { least_slots(@needs) > limits.slots }
+
+// The shape of the smallest pieces that a varying may be cut into.
+pub fn finest_shape(varying: Varying) -> Shape {
+  if varying.may_split { first_piece(varying).atom_shape() } else { first_piece(varying).shape() }
+}
 
 pub fn pack(varyings: [Varying], limits: Limits) -> Packing {
   claim if succeeds {

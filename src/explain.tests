@@ -1,0 +1,61 @@
+import ./helpers { all_read, pipeline_of }
+
+fn explanation(outputs: Str, slots: Size, steps: Size = 100_000) -> Text {
+  stages = pipeline_of(all_read(outputs))
+  varyings = link.link(stages).varyings
+  limits = Limits { slots, steps }
+  _ = pack.pack(varyings, limits) catch shortage {
+    return explain(shortage, varyings, stages.consumers, limits)
+  }
+
+  "they fit"
+}
+
+test "it lists what each blending mode needs, with the largest values first" {
+  expect explanation("a vec2; b mat2x4[2] indexed split; c int", 5) == """
+    the values need at least 6 slots, and the limit is 5.
+
+    smooth needs at least 5 slots, because it has 18 parts:
+      b  mat2x4[2] indexed split  16 parts  read by c
+      a  vec2                      2 parts  read by c
+
+    flat needs at least 1 slot, because it has 1 part:
+      c  int  1 part  read by c
+
+    Different blending modes can't share a slot.
+    Splitting more values wouldn't be enough.
+    """
+}
+
+test "it says why the slots can't be filled" {
+  expect explanation("a float[5] indexed; b mat3", 4).contains("because a spans 5 slots in a row:")
+  expect explanation("a float[5] indexed; b mat4", 8)
+    .contains("a spans 5 slots in a row, and values that are four parts wide fill 4 more:")
+  expect explanation("a vec3[4]", 3).contains("too few of its wide values can lie side by side")
+
+  tried = explanation("a mat2[3]", 3)
+  expect tried.starts_with("the values need 4 slots, and the limit is 3.")
+  expect tried.contains("because the search ruled out every arrangement in 3:")
+}
+
+test "it suggests no more splits than it takes to fit" {
+  outputs = "a vec3; b vec3; c vec3; d vec3; e vec3; f vec3; g vec3; h vec3"
+  expect explanation(outputs, 7).ends_with("They would fit with `split` on g.")
+  expect explanation(outputs, 6).ends_with("They would fit with `split` on g, h.")
+  expect explanation(outputs.replace("g vec3", "g vec3 split"), 7) == "they fit"
+  expect explanation(outputs, 5).ends_with("Splitting more values wouldn't be enough.")
+}
+
+test "a search that runs out of steps doesn't claim a shortage" {
+  outputs = "a mat3x2; b mat3x2; c mat2[3]"
+  text = explanation(outputs, 6, steps: 0)
+  expect text.starts_with("the search ran out of steps. It reached 7 slots, and the limit is 6.")
+  expect text.ends_with("They may still fit. Try a larger --steps.")
+  expect explanation(outputs, 6) == "they fit"
+}
+
+test "a search that runs out of steps doesn't rule out splitting" {
+  outputs = "a vec3[3] indexed; b float[3] indexed; c vec3[2] indexed; d vec3[2] indexed"
+  expect explanation(outputs, 6, steps: 0).ends_with("whether more splitting would help.")
+  expect explanation(outputs, 6).contains("They would fit with `split` on ")
+}

@@ -1,0 +1,252 @@
+// Checks the rules in NOTES.md against what the command prints for generated pipelines. It reads
+// the maps as a shader's author would, and uses none of the program's code but main.
+import random
+import server/scenarios { run_command }
+import ./main
+import ./plain
+
+type Output {
+  name: Text,
+  columns: Int,
+  rows: Int,
+  length: Int?,
+  blend: Text,
+  may_split: Bool,
+  // Outputs that have the same group are duplicates.
+  group: Int,
+  // These are indexed by stage. Stage 0 is the producer, which has every output.
+  is_in: List<Bool>,
+  is_indexed_in: List<Bool>,
+}
+
+const stages = ["producer p", "consumer a", "consumer b"]
+
+fn draw_outputs(edit rng: random.Rng, count: Int, longest: Int) -> List<Output> {
+  var outputs = List<Output>()
+  for group in 0..count {
+    columns = [1, 1, 1, 2, 3, 4][rng.below(6)]
+    var output = Output {
+      name: "v{group}",
+      columns,
+      rows: if columns == 1 { 1 + rng.below(4) } else { 2 + rng.below(3) },
+      length: if rng.below(3) == 0 { 1 + rng.below(longest) } else { none },
+      blend: ["smooth", "smooth", "smooth", "smooth", "flat", "smooth-centroid"][rng.below(6)],
+      may_split: false,
+      group,
+      is_in: [],
+      is_indexed_in: [],
+    }
+
+    if group > 0 and rng.below(5) == 0 {
+      output = Output { ..outputs[rng.below(group)], name: "v{group}" }
+    }
+
+    output.may_split = rng.below(3) == 0
+    output.is_in = [true, rng.below(3) > 0, rng.below(3) > 0]
+    output.is_indexed_in =
+      output.is_in.map(is_in => is_in and output.length is not none and rng.below(3) == 0)
+    outputs.push(output)
+  }
+
+  outputs
+}
+
+// Writes the declarations in a random order.
+fn input_for(outputs: [Output], edit rng: random.Rng) -> Text {
+  var sections = List<Text>()
+  for stage, heading in stages {
+    var lines = List<Text>()
+    for output in outputs.filter(each => each.is_in[stage]) {
+      var line = "{if stage == 0 { "out" } else { "in" }} {output.name} "
+      line.add(match (output.columns, output.rows) {
+        (1, 1) => "float"
+        (1, rows) => "vec{rows}"
+        (columns, rows) => "mat{columns}x{rows}"
+      })
+
+      if output.length is some(length) { line.add("[{length}]") }
+      if output.is_indexed_in[stage] { line.add(" indexed") }
+      if stage == 0 and output.may_split { line.add(" split") }
+      lines.push("{line} {output.blend}")
+      if stage == 0 { lines.push("same {output.name} v{output.group}") }
+    }
+
+    rng.shuffle(edit lines)
+    sections.push("{heading}\n{lines.join("\n")}\n")
+  }
+
+  rng.shuffle(edit sections)
+  sections.join("")
+}
+
+// A name, an element, a column and a row.
+type Number = (Text, Int, Int, Int)
+
+type Place { slot: Int, part: Int, blend: Text }
+
+fn number_in(text: Str) -> Int { text.to_int() else panic("`{text}` isn't a number") }
+
+fn letters_in(text: Str) -> List<Int> {
+  text.bytes.map(letter => "xyzw".find(letter) else panic("bad part"))
+}
+
+// Follows lines such as `v1[i][0].xy  slot[3+2*i].zw  smooth`.
+fn read_map(printed: Str, heading: Str, outputs: [Output]) -> Map<Number, Place> {
+  section = printed.split_text("\n\n").first_where(text => text.starts_with(heading))
+    else panic("a map is missing")
+  var places = Map<Number, Place>()
+  for line in section.lines()[1..] {
+    [value, place, blend] = line.words().list() else panic("a line has three words")
+    (path, swizzle) = value.cut('.')
+    indexes = path.split('[').map(each => each.trim_suffix("]"))
+    output = outputs.first_where(each => each.name == indexes[0]) else panic("an unknown name")
+    element = if output.length is none { "0" } else { indexes[1] }
+    column = if output.columns == 1 { 0 } else { number_in(indexes[indexes.size - 1]) }
+    rows = letters_in(swizzle else "xyzw"[..output.rows])
+
+    (formula, some(part_letters)) = place.trim_prefix("slot[").cut_text("].") else panic("no parts")
+    (base, step) = formula.cut('+')
+    stride = match step {
+      none => 0
+      some("i") => 1
+      some(text) => number_in(text.trim_suffix("*i"))
+    }
+
+    parts = letters_in(part_letters)
+    expect parts.size == rows.size
+
+    elements = if element == "i" {
+      List.filled_by(output.length else 1, i => i)
+    } else {
+      [number_in(element)]
+    }
+
+    for i in elements {
+      for at, row in rows {
+        number: Number = (output.name, i, column, row)
+        expect not places.has(number)
+        places[number] = Place { slot: number_in(base) + stride * i, part: parts[at], blend }
+      }
+    }
+  }
+
+  places
+}
+
+fn Output.is_read(self) -> Bool { @is_in[1..].has(true) }
+
+// The outputs that are read, as one for each group of duplicates.
+fn merged(outputs: [Output]) -> List<Output> {
+  outputs.filter(each => each.is_read()).group_by(each => each.group).map((_, names) => Output {
+    ..names[0],
+    may_split: names.all(each => each.may_split),
+    is_indexed_in: names.flat_map(each => each.is_indexed_in),
+  })
+}
+
+fn check_maps(printed: Str, outputs: [Output], slots: Int) {
+  maps = stages.map(heading => read_map(printed, heading, outputs))
+  var data_at = Map<(Int, Int), (Int, Int, Int, Int)>(), blend_of = Map<Int, Text>()
+  var counts = [0; 3]
+  for output in outputs.filter(each => each.is_read()) {
+    group = merged(outputs).first_where(each => each.group == output.group) else panic("no group")
+    at = Finder { map: maps[0], name: output.name }
+    for element in 0..(output.length else 1) {
+      for column in 0..output.columns {
+        for row in 0..output.rows {
+          place = at.get(element, column, row)
+          for stage, map in maps {
+            if not output.is_in[stage] { continue }
+            expect map[(output.name, element, column, row)] == place
+            counts[stage] += 1
+          }
+
+          expect place == maps[0][(group.name, element, column, row)]
+          expect 0 <= place.slot < slots and place.blend == output.blend
+          expect blend_of.get_or_insert(place.slot, output.blend) == output.blend
+          held = (output.group, element, column, row)
+          expect data_at.get_or_insert((place.slot, place.part), held) == held
+
+          if group.is_indexed_in.has(true) and element > 0 {
+            first = at.get(0, column, row)
+            expect place.part == first.part
+            expect place.slot - first.slot == element * (at.get(1, column, row).slot - first.slot)
+          }
+
+          if not group.may_split {
+            corner = at.get(element, 0, 0)
+            expect (place.slot, place.part) == (corner.slot + column, corner.part + row)
+          }
+        }
+      }
+    }
+  }
+
+  // The maps have nothing else, and the summary counts the slots that they use.
+  for stage, map in maps { expect map.size == counts[stage] }
+  expect printed.starts_with("Used {blend_of.size} of ")
+}
+
+type Finder { map: read Map<Number, Place>, name: Str }
+
+fn Finder.get(self, element: Int, column: Int, row: Int) -> Place {
+  @map[(Text(@name), element, column, row)]
+}
+
+fn plain_slots(outputs: [Output]) -> Int {
+  var total = 0
+  for _, alike in merged(outputs).group_by(each => each.blend) {
+    var blocks = List<(Int, Int)>()
+    for value in alike {
+      length = value.length else 1
+      (run, runs) = if value.is_indexed_in.has(true) { (length, 1) } else { (1, length) }
+      if value.may_split {
+        blocks.grow_by(runs * value.columns * value.rows, (1, run))
+      } else {
+        blocks.grow_by(runs, (value.rows, value.columns * run))
+      }
+    }
+
+    total += plain.fewest_slots(blocks)
+  }
+
+  total
+}
+
+test "the printed maps keep every rule, however short the search is" (seed: u64) with scenarios {
+  var rng = random.new(seed)
+  outputs = draw_outputs(edit rng, 1 + rng.below(12), 4)
+  arguments = "--slots 200 --steps {[0, 3, 1000][rng.below(3)]}"
+  (input, reordered) = (input_for(outputs, edit rng), input_for(outputs, edit rng))
+  scenarios.run(main.main, autostart: false, () => {
+    printed = run_command(arguments, input: input).stdout
+    check_maps(printed, outputs, 200)
+
+    // Only the consumers' order can differ.
+    again = run_command(arguments, input: reordered).stdout
+    expect again.lines().sorted() == printed.lines().sorted()
+  })
+}
+
+test "there's a shortage just when the plain version finds one" (seed: u64) with scenarios {
+  var rng = random.new(seed)
+  outputs = draw_outputs(edit rng, 1 + rng.below(4), 2)
+  input = input_for(outputs, edit rng)
+  slots = plain_slots(outputs)
+  scenarios.run(main.main, autostart: false, () => {
+    check_maps(run_command("--slots {slots}", input: input).stdout, outputs, slots)
+    if slots > 0 {
+      expect run_command("--slots {slots - 1}", input: input).exit_code == 1
+    }
+  })
+}
+
+test "damaged input is refused or packed, and never causes a panic" (seed: u64, byte: u8)
+    with scenarios {
+  var rng = random.new(seed)
+  var input = input_for(draw_outputs(edit rng, 5, 4), edit rng).into_bytes()
+  input[rng.below(input.size)] = byte
+  scenarios.run(main.main, autostart: false, files: [("in", input[..])], () => {
+    expect run_command("--steps 1000 in").exit_code <= 3
+  })
+}

@@ -19,30 +19,97 @@ pub data Interface { varyings: List<Varying> = [], varying_of: Map<Text, Size> =
 
 pub fn Varying.name(self) -> Str { @names[0] }
 
+// A stage's value is passed with the type and the blending that the stage expects, and is treated
+// as indexed if the stage indexes it.
+pub spec fn Interface.carries(self, name: Text, value: Declaration) -> Bool {
+  @varying_of.get(name) is some(index)
+    and @varyings.get(index) is some(varying)
+    and varying.value_type == value.value_type
+    and varying.blend == value.blend
+    and (varying.is_indexed or not value.is_indexed)
+}
+
+// Whatever is passed is one of the producer's outputs, and may only be split if that permits it.
+pub spec fn Interface.is_from(self, producer: Stage) -> Bool {
+  every name, index in @varying_of {
+    producer.values.get(name) is some(output)
+      and @carries(name, output)
+      and (output.may_split or not @varyings[index].may_split)
+  }
+}
+
 pub fn link(pipeline: Pipeline) -> Interface {
-  producer = pipeline.producer
-  var wanted = Set<Text>(), indexed = Set<Text>()
-  for consumer in pipeline.consumers {
-    for name, input in consumer.values {
-      check_alike(input, find_output(producer, name, input.origin), input.origin)
-      wanted.add(name)
-      if input.is_indexed { indexed.add(name) }
+  claim if succeeds { result.is_from(pipeline.producer) }
+  claim if succeeds {
+    every consumer in pipeline.consumers {
+      every name, input in consumer.values { result.carries(name, input) }
     }
   }
 
+  producer = pipeline.producer
+  is_indexed = gather_inputs(pipeline)
   group_of = duplicate_groups(pipeline)
+
   var interface = Interface {}, varying_of_group = Map<Size, Size>()
-  for name in wanted.keys().sorted() {
-    output = producer.values[name]
+  names = is_indexed.keys().sorted()
+  for at, name in names {
+    invariant interface.is_from(producer)
+    invariant every done in names[..at] {
+      interface.varying_of.get(done) is some(index)
+        and (interface.varyings[index].is_indexed or is_indexed.get(done) != true)
+    }
+
     index = varying_of_group.get_or_insert(group_of[name], interface.varyings.size)
-    interface.add(name, output, index, output.is_indexed or indexed.has(name))
+    interface.add(producer, name, index, is_indexed[name])
   }
 
   interface
 }
 
+// Returns the names that are read, each with whether any consumer indexes it.
+fn gather_inputs(pipeline: Pipeline) -> Map<Text, Bool> {
+  claim if succeeds {
+    every consumer in pipeline.consumers {
+      every name, input in consumer.values { is_gathered(name, input, pipeline.producer, result) }
+    }
+  }
+
+  var is_indexed = Map<Text, Bool>()
+  for consumer in pipeline.consumers {
+    for name, input in consumer.values {
+      check_alike(input, find_output(pipeline.producer, name, input.origin), input.origin)
+      is_indexed[name] = input.is_indexed or is_indexed.get(name) == true
+    }
+  }
+
+  is_indexed
+}
+
+spec fn is_gathered(
+  name: Text,
+  input: Declaration,
+  producer: Stage,
+  is_indexed: Map<Text, Bool>,
+) -> Bool {
+  producer.values.get(name) is some(output)
+    and output.value_type == input.value_type
+    and output.blend == input.blend
+    and is_indexed.get(name) is some(indexed)
+    and (indexed or not input.is_indexed)
+}
+
 // Adds an output to the varying at `index`, which is a new one if that's just past the end.
-fn Interface.add(edit self, name: Str, output: Declaration, index: Size, is_indexed: Bool) {
+fn Interface.add(edit self, producer: Stage, name: Text, index: Size, is_indexed: Bool) {
+  proved require @is_from(producer)
+  claim @is_from(producer)
+  claim @varying_of.get(name) == index and (@varyings[index].is_indexed or not is_indexed)
+  claim every other, at in old @varying_of {
+    other == name
+      or @varying_of.get(other) == at
+        and (@varyings[at].is_indexed or not (old @varyings)[at].is_indexed)
+  }
+
+  output = producer.values[name]
   Declaration { value_type, blend, may_split, .. } = output
   if index == @varyings.size {
     @varyings.push(Varying { names: [], value_type, blend, is_indexed, may_split })
@@ -50,8 +117,9 @@ fn Interface.add(edit self, name: Str, output: Declaration, index: Size, is_inde
 
   // A merged value has to suit every one of its names.
   edit varying = @varyings[index]
+  if varying.value_type != value_type or varying.blend != blend { panic("duplicates are alike") }
   varying.names.push(name)
-  if is_indexed { varying.is_indexed = true }
+  if is_indexed or output.is_indexed { varying.is_indexed = true }
   if not may_split { varying.may_split = false }
   @varying_of[name] = index
 }

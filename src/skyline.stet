@@ -17,6 +17,10 @@ type Room = [Int; parts_per_slot]
 // gives a number that no other choice of blocks has.
 type Kind { shape: Shape, left: Size, weight: Int }
 
+// The blocks of one width that are left are among the kinds `first..end`, and `first` is the
+// tallest. `stacked` is their total height.
+type Shelf { first: Int = 0, end: Int = 0, stacked: Int = 0 }
+
 // Columns `start..end` each have `room` slots left. The walls are how much less their neighbors
 // have, and at an edge of the grid, the wall is all of the room.
 type Valley { start: Int, end: Int, room: Int, left_wall: Int, right_wall: Int }
@@ -26,9 +30,9 @@ type Move { before: Room, after: Room, block: Size?, part: Size }
 
 type Search {
   kinds: List<Kind>,
-  // These add up the blocks that aren't placed yet.
+  // These describe the blocks that aren't placed yet.
+  by_width: [Shelf; parts_per_slot + 1] = [Shelf {}; parts_per_slot + 1],
   area: Int = 0,
-  stacked: [Int; parts_per_slot + 1] = [0; parts_per_slot + 1],  // heights, by width
   code: Int = 0,
   // The positions that led nowhere. It's none if there are too many kinds to have a code.
   dead_ends: Set<(Int, Room)>?,
@@ -79,17 +83,26 @@ fn Search.new(blocks: Blocks) -> Search {
     for edit kind in search.kinds { kind.weight = 0 }
   }
 
+  for index, shape in shapes {
+    search.by_width[shape.width] = Shelf { first: index + 1, end: index + 1 }
+  }
+
   for index, shape in shapes { search.count(index, blocks.counts[shape]) }
   search
 }
 
 // Changes how many blocks of a kind are left.
 fn Search.count(edit self, block: Size?, change: Int) {
-  edit kind = @kinds[block else return]
+  index = block else return
+  edit kind = @kinds[index]
   kind.left += change
   @area += change * kind.shape.area()
-  @stacked[kind.shape.width] += change * kind.shape.height
   @code += change * kind.weight
+
+  edit shelf = @by_width[kind.shape.width]
+  shelf.stacked += change * kind.shape.height
+  shelf.first = min(shelf.first, index)
+  while shelf.first < shelf.end and @kinds[shelf.first].left == 0 { shelf.first += 1 }
 }
 
 // Returns the move that follows `tried`. They go by part and then by kind, and giving up the floor
@@ -100,8 +113,8 @@ fn Search.next_move(self, room: Room, tried: Move?) -> Move? {
   if tried is some(move) { (first_part, first_kind) = (move.part, (try move.block) + 1) }
 
   for part in first_part..valley.end {
-    for index in first_kind..@kinds.size {
-      if not @kinds[index].fits(valley.end - part, valley.room) { continue }
+    while @find_kind(first_kind, valley.end - part, valley.room) is some(index) {
+      first_kind = index + 1
       shape = @kinds[index].shape
 
       // No other block starts on the floor to this one's left, so that gap is lost.
@@ -125,15 +138,26 @@ fn Search.next_move(self, room: Room, tried: Move?) -> Move? {
   Move { before: room, after, block: none, part: valley.start }
 }
 
-fn Kind.fits(self, width: Int, height: Int) -> Bool {
-  @left > 0 and @shape.width <= width and @shape.height <= height
+// Returns the first kind, from `from` on, that has a block left which is no larger than this.
+fn Search.find_kind(self, from: Int, max_width: Int, max_height: Int) -> Size? {
+  for width in reverse 1..=max_width {
+    shelf = @by_width[width]
+    for index in max(from, shelf.first)..shelf.end {
+      if @kinds[index].left > 0 and @kinds[index].shape.height <= max_height { return index }
+    }
+  }
+
+  none
 }
 
 // Whether a gap could hold a block that's left, apart from one that's being placed. Moving that
 // block into the gap would never hurt, and the search tries that instead.
 fn Search.would_waste(self, width: Int, height: Int, placed: Size?) -> Bool {
-  for index, kind in reverse @kinds {
-    if kind.fits(width, height) and (kind.left > 1 or placed != index) { return true }
+  for shelf in @by_width[1..=width] {
+    for index in reverse shelf.first..shelf.end {
+      if @kinds[index].shape.height > height { break }
+      if @kinds[index].left > Int(placed == index) { return true }
+    }
   }
 
   false
@@ -147,9 +171,9 @@ fn Search.is_hopeless(self, room: Room) -> Bool {
   // A block that's three wide covers both of the middle columns. One that's two wide covers at
   // least one of those, one of the even columns and one of the odd ones.
   (a, b, c, d) = (room[0], room[1], room[2], room[3])
-  both = @stacked[3] + @stacked[4]
-  if both > min(b, c) or 2 * both + @stacked[2] > b + c { return true }
-  if both + @stacked[2] > min(a + c, b + d) { return true }
+  (either, both) = (@by_width[2].stacked, @by_width[3].stacked + @by_width[4].stacked)
+  if both > min(b, c) or 2 * both + either > b + c { return true }
+  if both + either > min(a + c, b + d) { return true }
 
   // The highest block that there's still a place for, by width.
   highest = [
@@ -159,8 +183,8 @@ fn Search.is_hopeless(self, room: Room) -> Bool {
     min(min(b, c), max(a, d)),
     min(min(a, b), min(c, d)),
   ]
-  if @kinds.any(kind => kind.left > 0 and kind.shape.height > highest[kind.shape.width]) {
-    return true
+  for width, shelf in @by_width {
+    if shelf.first < shelf.end and @kinds[shelf.first].shape.height > highest[width] { return true }
   }
 
   @dead_ends is some(dead_ends) and dead_ends.has((@code, unmirrored(room)))

@@ -38,11 +38,11 @@ pub fn explain(
 fn headline(shortage: Shortage, limits: Limits) -> Text {
   least = pack.least_slots(shortage.needs)
   if not shortage.is_certain(limits) and shortage.found is some(found) {
-    return "the search ran out of steps. It reached {slots(found)}, and the limit is {limits.slots}."
+    return "the search ran out of steps. It reached {slots(found)}, and the limit is {limits.slots.with_commas()}."
   }
 
   amount = if shortage.found == least { slots(least) } else { "at least {slots(least)}" }
-  "the values need {amount}, and the limit is {limits.slots}."
+  "the values need {amount}, and the limit is {limits.slots.with_commas()}."
 }
 
 fn reason(need: Need, members: [Varying]) -> Text {
@@ -54,11 +54,16 @@ fn reason(need: Need, members: [Varying]) -> Text {
         else panic("this reason comes from a narrow block")
       height = pack.finest_shape(tallest).height
       rest = need.bound.slots - height
-      others = if rest > 0 { ", and values that are four parts wide fill {rest} more" } else { "" }
-      "{tallest.name()} spans {height} slots in a row{others}"
+      others = if rest > 0 {
+        ", and values that are four parts wide fill {rest.with_commas()} more"
+      } else {
+        ""
+      }
+
+      "{tallest.name()} spans {slots(height)} in a row{others}"
     }
     :wide => "too few of its wide values can lie side by side"
-    :tried => "the search ruled out every arrangement in {need.bound.slots - 1}"
+    :tried => "the search ruled out every arrangement in {slots(need.bound.slots - 1)}"
   }
 }
 

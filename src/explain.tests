@@ -35,7 +35,7 @@ test "it says why the slots can't be filled" {
 
   tried = explanation("a mat2[3]", 3)
   expect tried.starts_with("the values need 4 slots, and the limit is 3.")
-  expect tried.contains("because the search ruled out every arrangement in 3:")
+  expect tried.contains("because the search ruled out every arrangement in 3 slots:")
 }
 
 test "it suggests no more splits than it takes to fit" {

@@ -28,9 +28,9 @@ pub fn report(pipeline: Pipeline, interface: Interface, packing: Packing, limits
 }
 
 fn summary(packing: Packing, limits: Limits) -> Text {
-  used = "Used {packing.layout.slots} of {limits.slots.with_noun("slot", "slots")}"
+  used = "Used {packing.layout.slots.with_commas()} of {limits.slots.with_noun("slot", "slots")}"
   if packing.least == packing.layout.slots { return "{used}, which is the fewest possible.\n" }
-  "{used}. The search ran out of steps before it could rule out {packing.least}.\n"
+  "{used}. The search ran out of steps before it could rule out {packing.least.with_commas()}.\n"
 }
 
 fn add_map(edit text: Text, heading: Str, map: StageMap) {

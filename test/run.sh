@@ -1,0 +1,61 @@
+#!/bin/sh
+# Runs the built program, $PROGRAM, on inputs far larger than any real grid. It starts in an empty
+# folder.
+set -eu
+
+# Runs the program, saves what it prints in the files out and err, and checks its exit code.
+expect_exit() {
+  expected=$1
+  shift
+  code=0
+  "$PROGRAM" "$@" > out 2> err || code=$?
+  [ "$code" = "$expected" ] || { echo "$*: exit code $code, not $expected"; head -5 err; exit 1; }
+}
+
+expect_text() {
+  grep -qF -- "$2" "$1" || { echo "expected '$2' in $1, but got:"; head -5 "$1"; exit 1; }
+}
+
+# Makes a pipeline from the outputs on standard input, with a consumer that reads them all.
+declare_all() {
+  cat > outputs
+  { echo 'producer p'; sed 's/^/out /' outputs; } > producer
+  { echo 'consumer c'; sed 's/^/in /; s/ split//' outputs; } > consumer
+}
+
+# Each round of these has 32 parts, so they fill 8 slots if there's no gap.
+awk 'BEGIN {
+  for (i = 0; i < 10000; i++) {
+    print "a" i " mat3\nb" i " vec3 split\nc" i " vec2[3] indexed\nd" i " float[4] indexed"
+    print "e" i " vec4\nf" i " mat2\ng" i " vec2"
+  }
+}' | declare_all
+expect_exit 0 --slots 80000 producer consumer
+expect_text out 'Used 80,000 of 80,000 slots, which is the fewest possible.'
+sed -n '/^producer/,/^$/p' out | grep '^  ' > producer_map
+sed -n '/^consumer/,$p' out | grep '^  ' > consumer_map
+cmp producer_map consumer_map
+
+expect_exit 1 --slots 79999 producer consumer
+expect_text err 'the values need at least 80,000 slots'
+[ ! -s out ]
+
+echo 'a vec3[100000]' | declare_all
+expect_exit 1 --slots 75000 producer consumer
+expect_text err 'They would fit with `split` on a.'
+echo 'a vec3[100000] split' | declare_all
+expect_exit 0 --slots 75000 producer consumer
+
+echo 'a mat4[2147483647] split' | declare_all
+expect_exit 1 --slots 2147483647 producer consumer
+expect_text err 'the values need at least 8,589,934,588 slots'
+
+# The stages can come from a pipe, and output that's lost is an error.
+echo 'a float' | declare_all
+cat producer consumer | expect_exit 0
+expect_text out 'a  slot[0].x  smooth'
+if [ -c /dev/full ]; then
+  code=0
+  "$PROGRAM" producer consumer > /dev/full 2> err || code=$?
+  [ "$code" = 4 ]
+fi

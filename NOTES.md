@@ -21,3 +21,21 @@
 5. A value is split only when I permit it.
 6. When I'm told that my values can't fit, or can't take fewer slots, that's true.
 7. The same declarations and options give the same places, in whatever order they're written.
+
+## Other rules that a user would notice
+- It takes as few slots as it can, even if there are more. `--slots` decides only whether the values
+  fit, and never where they go.
+- Each blending mode has a run of slots to itself: the smooth ones first, then the noperspective
+  ones, then flat.
+- Duplicates are transitive. They must have the same type and blending mode, even if they're unused.
+- A duplicate that nobody reads is removed like any other output, and its `indexed` and `split` don't
+  count. A merged value is indexed if any of its names is, and may be split only if all of them may.
+- When something has to be split, larger values are kept whole first, and then earlier names. A
+  matrix keeps whole columns where it can, and a vector is cut into single numbers.
+- An indexed array is split lengthwise, so each piece has all of the elements, one slot apart.
+- Only arrays can be `indexed`. A matrix whose columns are picked at run time shouldn't be `split`.
+- If counting alone shows a shortage, there's no search, and the message says "at least".
+- There has to be one producer and at least one consumer, each with a name of its own. A file begins
+  with a stage, and doesn't continue the one before.
+- An array's length and `--slots` go up to 2,147,483,647, as a shader's indexes do. Memory grows with
+  the slots that are used.

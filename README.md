@@ -1,3 +1,116 @@
 # slotpack
 
-Packs the values that one drawing stage passes to the next into four-part slots.
+Packs the values that one drawing stage passes to the next into a few four-part slots. Given a
+producer and its consumers, it removes the values that nobody reads, merges declared duplicates and
+packs the rest by bounded search. It prints a matching map for every stage, or explains the shortage.
+
+    stet build
+    tmp/main examples/skin.pack              # prints examples/skin.out
+    tmp/main --slots 7 examples/skin.pack    # explains a shortage
+
+It reads any number of files, so each stage can have its own, or else standard input. `--slots N` is
+the size of the grid (16 by default). `--steps N` is how many moves a search may take back (a million
+by default), and each blending mode gets up to three searches.
+
+| Exit code | Meaning |
+|-|-|
+| 0 | The maps are on standard output. |
+| 1 | The values can't fit. Standard error says why, and which splits would help. |
+| 2 | There's a mistake in the input or the options. |
+| 3 | The search ran out of steps, and the values may or may not fit. |
+| 4 | The maps couldn't be written. |
+
+## Declaring the stages
+
+    producer skin
+      out bones     mat2x3[2]
+      out tint      vec3        split
+      out uv        vec2        noperspective
+      out decal_uv  vec2        noperspective
+      out debug     vec4        # nobody reads this
+      same uv decal_uv
+
+    consumer lit
+      in bones      mat2x3[2]   indexed
+      in tint       vec3
+      in uv         vec2        noperspective
+
+    consumer outline
+      in decal_uv   vec2        noperspective
+
+A value has a name and a type, and then any of the words below. An input has to have the name, type
+and blending mode of an output. `same` lists outputs that always hold the same data.
+
+- **Types** are GLSL's: `float`, `int`, `uint`, `vec2` to `vec4`, `ivec2` to `ivec4`, `uvec2` to
+  `uvec4`, `mat2` to `mat4`, `matCxR` with C columns of R rows, and arrays such as `vec3[8]`.
+- **A blending mode** is `smooth`, `noperspective`, one of those with `-centroid` or `-sample`, or
+  `flat`. The default is `smooth`, except for whole numbers, which are always `flat`.
+- **`indexed`** says that this stage indexes the array at run time. Its elements are then equally
+  spaced for every stage. The elements of other arrays go wherever there's room.
+- **`split`**, on an output, permits cutting up its vectors and matrices, which is done only to save
+  a slot. Otherwise a vector lies in neighboring parts of one slot, and a matrix's columns lie in the
+  same parts of consecutive slots.
+
+## Reading the maps
+
+That input gives these. A slot's parts are x, y, z and w, and `i` stands for any element.
+
+    Used 5 of 16 slots, which is the fewest possible.
+    Removed debug, which nobody reads.
+    Merged decal_uv = uv.
+    Split tint.
+
+    producer skin
+      bones[i][0]  slot[0+2*i].xyz  smooth
+      bones[i][1]  slot[1+2*i].xyz  smooth
+      decal_uv     slot[4].xy       noperspective
+      tint.x       slot[0].w        smooth
+      tint.y       slot[1].w        smooth
+      tint.z       slot[2].w        smooth
+      uv           slot[4].xy       noperspective
+
+    consumer lit
+      bones[i][0]  slot[0+2*i].xyz  smooth
+      bones[i][1]  slot[1+2*i].xyz  smooth
+      tint.x       slot[0].w        smooth
+      tint.y       slot[1].w        smooth
+      tint.z       slot[2].w        smooth
+      uv           slot[4].xy       noperspective
+
+    consumer outline
+      decal_uv     slot[4].xy       noperspective
+
+A place depends on all of the stages and on `--steps`. So run it once over the whole set, and build
+each stage from that run's maps.
+
+## What's proved, checked and tested
+
+**Proved,** for every input that it accepts:
+- A consumer's map has just the values that it reads, each with exactly the producer's lines.
+- Each value is packed with the type and blending mode that its stages declare. It's packed as
+  indexed if any of them indexes it, and as splittable only if the producer permits that.
+
+**Checked on every run,** before anything is printed. The search isn't proved to keep these rules,
+but the check is proved to stop any packing that breaks one:
+- Every number of every packed value has one part to itself, inside the grid.
+- Values with different blending modes never share a slot.
+- An indexed array is equally spaced.
+- No vector or matrix is split without permission.
+
+**Only tested:**
+- Reading the declarations, removing just the unused values and merging just the declared duplicates.
+- Writing places as text. Tests read the printed maps back, and check every rule against them.
+- That "the fewest possible" and a shortage are true. Tests compare them with a brute-force search.
+- That a split is made only to save a slot, and that suggested splits work.
+- That the order of the declarations doesn't affect any place.
+
+## The code
+
+| In src/ | What it does |
+|-|-|
+| value, pipeline | Read the declarations |
+| link | Matches inputs with outputs, removes and merges |
+| pack, split, piece | Cut values into pieces, and decide which to split |
+| blocks, strip, skyline | Bound and search for an arrangement of rectangles |
+| layout | States the rules, and checks a packing against them |
+| maps, report, explain | Write the maps, or explain a shortage |

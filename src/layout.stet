@@ -146,19 +146,16 @@ fn is_covered(value_type: ValueType, holders: [Int], placements: [Placement]) ->
   }
 }
 
+// `holders` names just one piece for a component, so no other piece can have it.
 proof fn one_holder(value_type: ValueType, holders: [Int], placements: [Placement], c: Component) {
   require is_covered(value_type, holders, placements), all_hold(value_type, holders, placements)
   require Piece.whole(value_type).has(c)
   claim is_in_one_piece(c, placements)
 
   at = position(value_type, c.element, c.column, c.row)
-  prove 0 <= at < holders.size
   i = holders[at]
-  prove 0 <= i < placements.size and placements[i].piece.has(c)
   prove every j in 0..placements.size {
     if placements[j].piece.has(c) { j == i }
-  } by {
-    prove holds(value_type, holders, placements[j].piece, j)
   }
 }
 
@@ -239,6 +236,8 @@ fn all_own(grid: [Slot], varyings: [Varying], placements: [List<Placement>]) -> 
   }
 }
 
+// Picks one placement out of `all_own`, which is nested too deeply for the prover to do that
+// itself.
 proof fn each_owns(
   grid: [Slot],
   varyings: [Varying],
@@ -270,13 +269,4 @@ proof fn owners_coexist(
 ) {
   require owns(grid, a, a_blend, a_owner), owns(grid, b, b_blend, b_owner)
   claim a_owner == b_owner or can_coexist(a, a_blend, b, b_blend)
-
-  slot = max(a.slot, b.slot)
-  part = max(a.part, b.part)
-  if slot < min(a.end_slot(), b.end_slot()) {
-    prove grid[slot].blend == a_blend and grid[slot].blend == b_blend
-    if part < min(a.end_part(), b.end_part()) {
-      prove grid[slot].owners[part] == a_owner and grid[slot].owners[part] == b_owner
-    }
-  }
 }

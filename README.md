@@ -88,7 +88,8 @@ each stage from that run's maps.
 **Proved,** for every input that it accepts:
 - A consumer's map has just the values that it reads, each with exactly the producer's lines.
 - Each value is packed with the type and blending mode that its stages declare. It's packed as
-  indexed if any of them indexes it, and as splittable only if the producer permits that.
+  indexed if any of them indexes it, and as splittable only if the producer permits that. This
+  rests on a check, made on every run, that merged duplicates have one type and blending mode.
 
 **Checked on every run,** before anything is printed. The search isn't proved to keep these rules,
 but the check is proved to stop any packing that breaks one:

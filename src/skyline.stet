@@ -83,6 +83,7 @@ fn Search.new(blocks: Blocks) -> Search {
     for edit kind in search.kinds { kind.weight = 0 }
   }
 
+  // Each shelf starts out empty, just past its last kind, and grows backward as blocks are counted.
   for index, shape in shapes {
     search.by_width[shape.width] = Shelf { first: index + 1, end: index + 1 }
   }

@@ -5,6 +5,7 @@ import ./plain
 
 pub data Output {
   name: Text,
+  scalar: Text,
   columns: Int,
   rows: Int,
   length: Int?,
@@ -19,24 +20,43 @@ pub data Output {
 
 pub const stages = ["producer p", "consumer a", "consumer b"]
 
+// These are in the order that they're given slots.
+pub const blends = [
+  "smooth",
+  "smooth-centroid",
+  "smooth-sample",
+  "noperspective",
+  "noperspective-centroid",
+  "noperspective-sample",
+  "flat",
+]
+
 pub fn draw_outputs(edit rng: random.Rng, count: Int, longest: Int) -> List<Output> {
+  // Most values have one blending mode, so that they compete for its slots.
+  usual_blend = blends[rng.below(blends.size)]
+
   var outputs = List<Output>()
   for group in 0..count {
-    columns = [1, 1, 1, 2, 3, 4][rng.below(6)]
+    blend = if rng.below(4) > 0 { usual_blend } else { blends[rng.below(blends.size)] }
+    scalar = if blend == "flat" { ["float", "int", "uint"][rng.below(3)] } else { "float" }
+    columns = if scalar == "float" { [1, 1, 1, 2, 3, 4][rng.below(6)] } else { 1 }
     var output = Output {
       name: "v{group}",
+      scalar,
       columns,
       rows: if columns == 1 { 1 + rng.below(4) } else { 2 + rng.below(3) },
       length: if rng.below(3) == 0 { 1 + rng.below(longest) } else { none },
-      blend: ["smooth", "smooth", "smooth", "smooth", "flat", "smooth-centroid"][rng.below(6)],
+      blend,
       may_split: false,
       group,
       is_in: [],
       is_indexed_in: [],
     }
 
-    if group > 0 and rng.below(5) == 0 {
+    // Some are copies of an earlier output, and only some of those are declared as its duplicates.
+    if group > 0 and rng.below(4) == 0 {
       output = Output { ..outputs[rng.below(group)], name: "v{group}" }
+      if rng.below(4) == 0 { output.group = group }
     }
 
     output.may_split = rng.below(3) == 0
@@ -49,24 +69,23 @@ pub fn draw_outputs(edit rng: random.Rng, count: Int, longest: Int) -> List<Outp
   outputs
 }
 
-// Writes the declarations in a random order.
+pub fn Output.type_word(self) -> Text {
+  element: Text = match (@columns, @rows) {
+    (1, 1) => @scalar
+    (1, rows) => "{if @scalar == "float" { "" } else { @scalar[..1] }}vec{rows}"
+    (columns, rows) => if columns == rows { "mat{rows}" } else { "mat{columns}x{rows}" }
+  }
+
+  if @length is some(length) { "{element}[{length}]" } else { element }
+}
+
+// Writes the declarations in a random order, and in one of the ways that mean the same.
 pub fn input_for(outputs: [Output], edit rng: random.Rng) -> Text {
   var sections = List<Text>()
   for stage, heading in stages {
-    var lines = List<Text>()
+    var lines = if stage == 0 { same_lines(outputs, edit rng) } else { List<Text>() }
     for output in outputs.filter(each => each.is_in[stage]) {
-      var line = "{if stage == 0 { "out" } else { "in" }} {output.name} "
-      line.add(match (output.columns, output.rows) {
-        (1, 1) => "float"
-        (1, rows) => "vec{rows}"
-        (columns, rows) => "mat{columns}x{rows}"
-      })
-
-      if output.length is some(length) { line.add("[{length}]") }
-      if output.is_indexed_in[stage] { line.add(" indexed") }
-      if stage == 0 and output.may_split { line.add(" split") }
-      lines.push("{line} {output.blend}")
-      if stage == 0 { lines.push("same {output.name} v{output.group}") }
+      lines.push(declaration(output, stage, edit rng))
     }
 
     rng.shuffle(edit lines)
@@ -75,6 +94,32 @@ pub fn input_for(outputs: [Output], edit rng: random.Rng) -> Text {
 
   rng.shuffle(edit sections)
   sections.join("")
+}
+
+fn declaration(output: Output, stage: Int, edit rng: random.Rng) -> Text {
+  var words = List<Text>()
+  if output.is_indexed_in[stage] { words.push("indexed") }
+  if stage == 0 and output.may_split { words.push("split") }
+  default_blend = if output.scalar == "float" { "smooth" } else { "flat" }
+  if output.blend != default_blend or rng.below(2) == 0 { words.push(output.blend) }
+
+  rng.shuffle(edit words)
+  "{if stage == 0 { "out" } else { "in" }} {output.name} {output.type_word()} {words.join(" ")}"
+}
+
+// Ties each name to one or two that are drawn from its group so far, which may be itself.
+fn same_lines(outputs: [Output], edit rng: random.Rng) -> List<Text> {
+  var lines = List<Text>()
+  for _, group in outputs.group_by(each => each.group) {
+    for at, output in group {
+      var names: List<Text> = [output.name, group[rng.below(max(at, 1))].name]
+      if rng.below(3) == 0 { names.push(group[rng.below(at + 1)].name) }
+      rng.shuffle(edit names)
+      if at > 0 or rng.below(2) == 0 { lines.push("same {names.join(" ")}") }
+    }
+  }
+
+  lines
 }
 
 pub fn Output.is_read(self) -> Bool { @is_in[1..].has(true) }

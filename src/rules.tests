@@ -2,7 +2,7 @@
 // the maps as a shader's author would, and uses none of the program's code but main.
 import random
 import server/scenarios { run_command }
-import ./drawn { Output, draw_outputs, input_for, merged, plain_slots, stages }
+import ./drawn { Output, blends, draw_outputs, input_for, merged, plain_slots, stages }
 import ./main
 
 // A name, an element, a column and a row.
@@ -100,12 +100,22 @@ fn check_maps(printed: Str, outputs: [Output], slots: Int) {
   // The maps have nothing else, and the summary counts the slots that they use.
   for stage, map in maps { expect map.size == counts[stage] }
   expect printed.starts_with("Used {blend_of.size} of ")
+
+  // Each blending mode has one run of slots, in a fixed order.
+  expect List.filled_by(blend_of.size, slot => blends.find(blend_of[slot]) else -1).is_sorted()
 }
 
 type Finder { map: read Map<Number, Place>, name: Str }
 
 fn Finder.get(self, element: Int, column: Int, row: Int) -> Place {
   @map[(Text(@name), element, column, row)]
+}
+
+test "the drawn pipelines have every blending mode, and every kind of number" {
+  var rng = random.new(1), outputs = List<Output>()
+  for _ in 0..50 { outputs.append(merged(draw_outputs(edit rng, 6, 4))) }
+  expect Set.of(outputs.map(each => each.blend)).size == 7
+  expect Set.of(outputs.map(each => each.scalar)).size == 3
 }
 
 test "the printed maps keep every rule, however short the search is" (seed: u64) with scenarios {

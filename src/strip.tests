@@ -1,5 +1,7 @@
+import random
 import ./helpers { SmallHeight, blocks_of, is_arrangement_of }
 import ./plain
+import ./sweep
 import ./value { Width }
 
 fn best_of(sizes: [(Int, Int)], steps: Size) -> Best {
@@ -19,6 +21,23 @@ test "it finds the fewest slots, and knows it" (drawn: List<(Width, SmallHeight)
 test "with few steps, the bound is still true" (drawn: List<(Width, SmallHeight)>, steps: u8) {
   sizes = drawn.first_items(6).map(((w, h)) => (Int(w), Int(h)))
   expect best_of(sizes, Int(steps) % 8).bound.slots <= plain.fewest_slots(sizes)
+}
+
+// A bound that the search reaches rests on its shortcuts, which few small sets of blocks try.
+test "it finds the fewest slots for up to a dozen blocks" {
+  set_time_limit(120s)
+  var rng = random.new(1), searched = 0
+  for _ in 0..600 {
+    shapes = List.filled_by(3 + rng.below(4), _ => (1 + rng.below(3), 1 + rng.below(6)))
+    sizes = List.filled_by(6 + rng.below(7), _ => shapes[rng.below(shapes.size)])
+    fewest = sweep.fewest_slots(sizes)
+    best = best_of(sizes, 1_000_000)
+    expect best.arrangement.slots == fewest and best.bound.slots == fewest
+    expect best_of(sizes, rng.below(50)).bound.slots <= fewest
+    if best.bound.reason == :tried { searched += 1 }
+  }
+
+  expect searched >= 100
 }
 
 test "single parts fill the gaps before they take a new slot" {

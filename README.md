@@ -10,7 +10,7 @@ packs the rest by bounded search. It prints a matching map for every stage, or e
 
 It reads any number of files, so each stage can have its own, or else standard input. `--slots N` is
 the size of the grid (16 by default). `--steps N` is how many moves a search may take back (a million
-by default), and each blending mode gets up to three searches.
+by default), and each blending mode gets up to three searches. Finding splits to suggest takes more.
 
 | Exit code | Meaning |
 |-|-|

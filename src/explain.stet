@@ -100,7 +100,25 @@ fn advice(shortage: Shortage, varyings: [Varying], limits: Limits) -> Text {
     }
   }
 
+  needed = without_needless(varyings, enough, limits)
+  if needed.size < enough.size and fits(permitting(varyings, needed), limits) { enough = needed }
+
   "They would fit with `split` on {enough.flat_map(index => varyings[index].names).join(", ")}."
+}
+
+// Leaves out each of the `enough` values that the rest fit without splitting, from the last to the
+// first. The tries share one search's steps. Each also pays a step for every slot, since it may
+// fill them all, so a very long list doesn't take quadratic time.
+fn without_needless(varyings: [Varying], enough: [Int], limits: Limits) -> List<Int> {
+  var trial = permitting(varyings, enough), steps = limits.steps
+  for index in reverse enough {
+    if steps < limits.slots { break }
+    steps -= limits.slots
+    trial[index].may_split = false
+    if not pack.finds_room(trial, limits.slots, edit steps) { trial[index].may_split = true }
+  }
+
+  enough.filter(index => trial[index].may_split)
 }
 
 fn permitting(varyings: [Varying], indexes: [Int]) -> List<Varying> {

@@ -38,12 +38,20 @@ test "it says why the slots can't be filled" {
   expect tried.contains("because the search ruled out every arrangement in 3 slots:")
 }
 
-test "it suggests no more splits than it takes to fit" {
+test "the fewer the slots, the more splits it suggests" {
   outputs = "a vec3; b vec3; c vec3; d vec3; e vec3; f vec3; g vec3; h vec3"
   expect explanation(outputs, 7).ends_with("They would fit with `split` on g.")
   expect explanation(outputs, 6).ends_with("They would fit with `split` on g, h.")
   expect explanation(outputs.replace("g vec3", "g vec3 split"), 7) == "they fit"
   expect explanation(outputs, 5).ends_with("Splitting more values wouldn't be enough.")
+}
+
+test "it suggests no split that could be left out" {
+  outputs = "a vec2; b mat2; c mat3; d mat3"
+  expect explanation(outputs, 7).ends_with("They would fit with `split` on b.")
+
+  // With no steps to look for a shorter list, it still gives one that works.
+  expect explanation(outputs, 7, steps: 0).ends_with("They would fit with `split` on a, b.")
 }
 
 test "a search that runs out of steps doesn't claim a shortage" {

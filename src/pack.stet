@@ -5,6 +5,7 @@ import ./layout { Layout }
 import ./link { Varying }
 import ./piece { Piece, Placement, Span }
 import ./split { Item, Plan }
+import ./strip
 import ./value { Blend }
 
 // `steps` is how many moves each search may take back.
@@ -52,22 +53,45 @@ pub fn pack(varyings: [Varying], limits: Limits) -> Packing {
   Packing { layout: checked, least: least_slots(needs) }
 }
 
+// Whether a search finds room for the varyings. It's quicker than packing them, since it doesn't
+// decide which to split or where they go.
+pub fn finds_room(varyings: [Varying], slots: Size, edit steps: Size) -> Bool {
+  needs = estimate_needs(varyings)
+  if least_slots(needs) > slots { return false }
+
+  var used = 0
+  for need in needs {
+    used += strip.shortest(finest_blocks(varyings, need.members), edit steps).arrangement.slots
+  }
+
+  used <= slots
+}
+
 fn estimate_needs(varyings: [Varying]) -> List<Need> {
   var needs = List<Need>()
   for blend in Blend.all {
-    var members = List<Size>(), blocks = Blocks.new()
+    var members = List<Size>()
     for index, varying in varyings {
-      if varying.blend != blend { continue }
-      members.push(index)
-      split.add_finest(edit blocks, first_piece(varying), varying.may_split, piece_count(varying))
+      if varying.blend == blend { members.push(index) }
     }
 
     if members.size > 0 {
-      needs.push(Need { blend, members, bound: blocks.lower_bound() })
+      bound = finest_blocks(varyings, members).lower_bound()
+      needs.push(Need { blend, members, bound })
     }
   }
 
   needs
+}
+
+fn finest_blocks(varyings: [Varying], members: [Size]) -> Blocks {
+  var blocks = Blocks.new()
+  for index in members {
+    varying = varyings[index]
+    split.add_finest(edit blocks, first_piece(varying), varying.may_split, piece_count(varying))
+  }
+
+  blocks
 }
 
 // An indexed array is one piece. Any other value has a piece for each element.

@@ -46,6 +46,11 @@ expect_text err 'They would fit with `split` on a.'
 echo 'a vec3[100000] split' | declare_all
 expect_exit 0 --slots 75000 producer consumer
 
+# Thousands of values have to be split, which is too many to try leaving out each in turn.
+awk 'BEGIN { for (i = 0; i < 40000; i++) print "a" i " vec3" }' | declare_all
+expect_exit 1 --slots 30000 producer consumer
+[ "$(tail -n 1 err | tr , '\n' | wc -l)" -eq 10000 ]
+
 echo 'a mat4[2147483647] split' | declare_all
 expect_exit 1 --slots 2147483647 producer consumer
 expect_text err 'the values need at least 8,589,934,588 slots'

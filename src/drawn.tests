@@ -2,6 +2,7 @@
 // code.
 import random
 import ./plain
+import ./sweep
 
 pub data Output {
   name: Text,
@@ -69,6 +70,12 @@ pub fn draw_outputs(edit rng: random.Rng, count: Int, longest: Int) -> List<Outp
   outputs
 }
 
+// Counting settles most drawn pipelines, but indexed arrays of vec2 often take a search.
+pub fn Output.made_awkward(self) -> Output {
+  length = @columns + @rows
+  Output { ..self, columns: 1, rows: 2, length, may_split: false, is_indexed_in: @is_in }
+}
+
 pub fn Output.type_word(self) -> Text {
   element: Text = match (@columns, @rows) {
     (1, 1) => @scalar
@@ -133,22 +140,34 @@ pub fn merged(outputs: [Output]) -> List<Output> {
   })
 }
 
+pub fn Output.is_indexed(self) -> Bool { @is_indexed_in.has(true) }
+
+pub fn Output.part_count(self) -> Int { (@length else 1) * @columns * @rows }
+
+// The widths and heights of the smallest pieces that a merged value may be cut into.
+pub fn Output.blocks(self) -> List<(Int, Int)> {
+  length = @length else 1
+  (run, runs) = if @is_indexed() { (length, 1) } else { (1, length) }
+  if @may_split { return List.filled(runs * @columns * @rows, (1, run)) }
+  List.filled(runs, (@rows, @columns * run))
+}
+
+fn blocks_by_blend(outputs: [Output]) -> List<List<(Int, Int)>> {
+  by_blend = merged(outputs).group_by(each => each.blend)
+  by_blend.map((_, values) => values.flat_map(each => each.blocks()))
+}
+
+// The fewest slots that will do, by brute force.
 pub fn plain_slots(outputs: [Output]) -> Int {
-  var total = 0
-  for _, alike in merged(outputs).group_by(each => each.blend) {
-    var blocks = List<(Int, Int)>()
-    for value in alike {
-      length = value.length else 1
-      (run, runs) = if value.is_indexed_in.has(true) { (length, 1) } else { (1, length) }
-      if value.may_split {
-        blocks.grow_by(runs * value.columns * value.rows, (1, run))
-      } else {
-        blocks.grow_by(runs, (value.rows, value.columns * run))
-      }
-    }
+  blocks_by_blend(outputs).sum(blocks => plain.fewest_slots(blocks))
+}
 
-    total += plain.fewest_slots(blocks)
-  }
+// The same, for more values than brute force can manage.
+pub fn fewest_slots(outputs: [Output]) -> Int {
+  blocks_by_blend(outputs).sum(blocks => sweep.fewest_slots(blocks))
+}
 
-  total
+// The same outputs, with `split` added to these.
+pub fn permitting(outputs: [Output], names: [Text]) -> List<Output> {
+  outputs.map(each => Output { ..each, may_split: each.may_split or names.has(each.name) })
 }

@@ -39,3 +39,5 @@ pub fn all_read(outputs: Str) -> Text {
 pub fn varyings_of(outputs: Str) -> List<Varying> {
   link.link(pipeline_of(all_read(outputs))).varyings
 }
+
+pub fn number_in(text: Str) -> Int { text.to_int() else panic("`{text}` isn't a number") }

@@ -3,14 +3,13 @@
 import random
 import server/scenarios { run_command }
 import ./drawn { Output, blends, draw_outputs, input_for, merged, plain_slots, stages }
+import ./helpers { number_in }
 import ./main
 
 // A name, an element, a column and a row.
 type Number = (Text, Int, Int, Int)
 
 type Place { slot: Int, part: Int, blend: Text }
-
-fn number_in(text: Str) -> Int { text.to_int() else panic("`{text}` isn't a number") }
 
 fn letters_in(text: Str) -> List<Int> {
   text.bytes.map(letter => "xyzw".find(letter) else panic("bad part"))
@@ -82,7 +81,7 @@ fn check_maps(printed: Str, outputs: [Output], slots: Int) {
           held = (output.group, element, column, row)
           expect data_at.get_or_insert((place.slot, place.part), held) == held
 
-          if group.is_indexed_in.has(true) and element > 0 {
+          if group.is_indexed() and element > 0 {
             first = at.get(0, column, row)
             expect place.part == first.part
             expect place.slot - first.slot == element * (at.get(1, column, row).slot - first.slot)

@@ -1,64 +1,58 @@
 // A second plain version, for more blocks than plain.tests can manage. It sweeps the grid one part
 // at a time, and either starts a block there or leaves it empty. It shares no code with the
 // program.
-import arrays
 import ./helpers { SmallHeight }
 import ./plain
 import ./value { Width }
 
-// `left` counts the blocks of each shape that aren't placed yet. `busy` is how many slots of each
-// column are taken, from the current slot on.
-data Position { left: List<Int>, busy: [Int; 4] }
+// `left` counts the blocks of each shape that aren't placed yet. `room` is how many slots are free
+// at the end of each column.
+data Position { left: List<Int>, room: [Int; 4] }
+
+type Sweep { shapes: List<(Int, Int)>, tried: Set<Position> = Set() }
 
 // A block is a width and a height.
 pub fn fewest_slots(blocks: [(Int, Int)]) -> Int {
   // Nothing lies beside a block that's four wide, and a single part fits in any gap.
   full = blocks.sum(((width, height)) => if width == 4 { height } else { 0 })
   others = blocks.filter(block => block.0 < 4 and block != (1, 1))
-  max(full + sweep(others), blocks.sum(((width, height)) => width * height).ceil_div(4))
-}
 
-fn sweep(blocks: [(Int, Int)]) -> Int {
-  shapes = Set.of(blocks).keys()
-  left = shapes.map(shape => Int(blocks.count(block => block == shape)))
-  done = Position { left: left.map(_ => 0), busy: [0; 4] }
-
-  // `latest` has the positions that take just `slots` slots to reach.
-  var latest: List<Position> = [Position { left, busy: [0; 4] }], slots = 0
-  var seen = Set.of(latest)
-  while not seen.has(done) {
-    for part in 0..4 {
-      latest.append(latest.flat_map(each => each.starts_at(part, shapes)))
-    }
-
-    var next = List<Position>()
-    for position in latest {
-      moved = Position { ..position, busy: arrays.map(position.busy, n => max(n - 1, 0)) }
-      if not seen.has(moved) { next.push(moved) }
-      seen.add(moved)
-    }
-
-    latest = next
-    slots += 1
-  }
-
+  var sweep = Sweep { shapes: Set.of(others).keys().sorted().reversed() }
+  left = sweep.shapes.map(shape => Int(others.count(block => block == shape)))
+  var slots = blocks.sum(((width, height)) => width * height).ceil_div(4)
+  while not sweep.fits(Position { left, room: [slots - full; 4] }) { slots += 1 }
   slots
 }
 
-// Every way of starting a block at this part of the current slot.
-fn Position.starts_at(self, part: Int, shapes: [(Int, Int)]) -> List<Position> {
-  var positions = List<Position>()
-  for kind, (width, height) in shapes {
-    if @left[kind] == 0 or part + width > 4 { continue }
-    if @busy[part..part + width].any(n => n > 0) { continue }
-
-    var next = copy self
-    next.left[kind] -= 1
-    for column in part..part + width { next.busy[column] = height }
-    positions.push(next)
+// It only remembers the positions that fail, so a Sweep can be asked again with more room.
+fn Sweep.fits(edit self, position: Position) -> Bool {
+  Position { left, room } = position
+  most = room.max() else panic("there are four columns")
+  var area = 0
+  for kind, (width, height) in @shapes {
+    if left[kind] > 0 and height > most { return false }
+    area += left[kind] * width * height
   }
 
-  positions
+  if area > room.sum() or @tried.has(position) { return false }
+  if area == 0 { return true }
+
+  part = room.find(most) else panic("some column has the most room")
+  for kind, (width, height) in copy @shapes {
+    if left[kind] == 0 or part + width > 4 { continue }
+    if room[part..part + width].any(each => each < most) { continue }
+
+    var placed = copy position
+    placed.left[kind] -= 1
+    for column in part..part + width { placed.room[column] -= height }
+    if @fits(placed) { return true }
+  }
+
+  var skipped = copy position
+  skipped.room[part] -= 1
+  if @fits(skipped) { return true }
+  @tried.add(position)
+  false
 }
 
 test "the two plain versions agree" (drawn: List<(Width, SmallHeight)>) {

@@ -140,6 +140,11 @@ pub fn merged(outputs: [Output]) -> List<Output> {
   })
 }
 
+// The names that a merged value is read by.
+pub fn Output.names(self, outputs: [Output]) -> List<Text> {
+  outputs.filter(each => each.group == @group and each.is_read()).map(each => each.name).sorted()
+}
+
 pub fn Output.is_indexed(self) -> Bool { @is_indexed_in.has(true) }
 
 pub fn Output.part_count(self) -> Int { (@length else 1) * @columns * @rows }

@@ -41,3 +41,8 @@ pub fn varyings_of(outputs: Str) -> List<Varying> {
 }
 
 pub fn number_in(text: Str) -> Int { text.to_int() else panic("`{text}` isn't a number") }
+
+pub fn number_after(text: Str, start: Str) -> Int {
+  (_, some(rest)) = text.cut_text(start) else panic("`{start}` is missing from `{text}`")
+  number_in(rest.cut(' ').0)
+}

@@ -1,65 +1,16 @@
-// Checks the rules in NOTES.md against what the command prints for generated pipelines. It reads
-// the maps as a shader's author would, and uses none of the program's code but main.
+// Checks the rules in NOTES.md against what the command prints for drawn pipelines. It uses none of
+// the program's code but main.
 import random
 import server/scenarios { run_command }
-import ./drawn { Output, blends, draw_outputs, input_for, merged, plain_slots, stages }
-import ./helpers { number_in }
+import ./drawn {
+  Output, blends, draw_outputs, fewest_slots, input_for, merged, plain_slots, stages,
+}
+import ./helpers { number_after }
 import ./main
+import ./printed { Finder, read_map }
 
-// A name, an element, a column and a row.
-type Number = (Text, Int, Int, Int)
-
-type Place { slot: Int, part: Int, blend: Text }
-
-fn letters_in(text: Str) -> List<Int> {
-  text.bytes.map(letter => "xyzw".find(letter) else panic("bad part"))
-}
-
-// Follows lines such as `v1[i][0].xy  slot[3+2*i].zw  smooth`.
-fn read_map(printed: Str, heading: Str, outputs: [Output]) -> Map<Number, Place> {
-  section = printed.split_text("\n\n").first_where(text => text.starts_with(heading))
-    else panic("a map is missing")
-  var places = Map<Number, Place>()
-  for line in section.lines()[1..] {
-    [value, place, blend] = line.words().list() else panic("a line has three words")
-    (path, swizzle) = value.cut('.')
-    indexes = path.split('[').map(each => each.trim_suffix("]"))
-    output = outputs.first_where(each => each.name == indexes[0]) else panic("an unknown name")
-    element = if output.length is none { "0" } else { indexes[1] }
-    column = if output.columns == 1 { 0 } else { number_in(indexes[indexes.size - 1]) }
-    rows = letters_in(swizzle else "xyzw"[..output.rows])
-
-    (formula, some(part_letters)) = place.trim_prefix("slot[").cut_text("].") else panic("no parts")
-    (base, step) = formula.cut('+')
-    stride = match step {
-      none => 0
-      some("i") => 1
-      some(text) => number_in(text.trim_suffix("*i"))
-    }
-
-    parts = letters_in(part_letters)
-    expect parts.size == rows.size
-
-    elements = if element == "i" {
-      List.filled_by(output.length else 1, i => i)
-    } else {
-      [number_in(element)]
-    }
-
-    for i in elements {
-      for at, row in rows {
-        number: Number = (output.name, i, column, row)
-        expect not places.has(number)
-        places[number] = Place { slot: number_in(base) + stride * i, part: parts[at], blend }
-      }
-    }
-  }
-
-  places
-}
-
-fn check_maps(printed: Str, outputs: [Output], slots: Int) {
-  maps = stages.map(heading => read_map(printed, heading, outputs))
+fn check_maps(text: Str, outputs: [Output], slots: Int) {
+  maps = stages.map(heading => read_map(text, heading, outputs))
   var data_at = Map<(Int, Int), (Int, Int, Int, Int)>(), blend_of = Map<Int, Text>()
   var counts = [0; 3]
   for output in outputs.filter(each => each.is_read()) {
@@ -98,16 +49,20 @@ fn check_maps(printed: Str, outputs: [Output], slots: Int) {
 
   // The maps have nothing else, and the summary counts the slots that they use.
   for stage, map in maps { expect map.size == counts[stage] }
-  expect printed.starts_with("Used {blend_of.size} of ")
+  expect text.starts_with("Used {blend_of.size} of ")
 
   // Each blending mode has one run of slots, in a fixed order.
   expect List.filled_by(blend_of.size, slot => blends.find(blend_of[slot]) else -1).is_sorted()
 }
 
-type Finder { map: read Map<Number, Place>, name: Str }
+fn check_removed_and_merged(text: Str, outputs: [Output]) {
+  unread = outputs.filter(each => not each.is_read()).map(each => each.name).sorted()
+  expect text.lines().filter(line => line.starts_with("Removed ")).map(line => Text(line))
+    == unread.map(name => "Removed {name}, which nobody reads.")
 
-fn Finder.get(self, element: Int, column: Int, row: Int) -> Place {
-  @map[(Text(@name), element, column, row)]
+  groups = merged(outputs).map(value => value.names(outputs)).filter(names => names.size > 1)
+  expect text.lines().filter(line => line.starts_with("Merged ")).map(line => Text(line))
+    == groups.sorted().map(names => "Merged {names.join(" = ")}.")
 }
 
 test "the drawn pipelines have every blending mode, and every kind of number" {
@@ -123,12 +78,13 @@ test "the printed maps keep every rule, however short the search is" (seed: u64)
   arguments = "--slots 200 --steps {[0, 3, 1000][rng.below(3)]}"
   (input, reordered) = (input_for(outputs, edit rng), input_for(outputs, edit rng))
   scenarios.run(main.main, autostart: false, () => {
-    printed = run_command(arguments, input: input).stdout
-    check_maps(printed, outputs, 200)
+    text = run_command(arguments, input: input).stdout
+    check_maps(text, outputs, 200)
+    check_removed_and_merged(text, outputs)
 
     // Only the consumers' order can differ.
     again = run_command(arguments, input: reordered).stdout
-    expect again.lines().sorted() == printed.lines().sorted()
+    expect again.lines().sorted() == text.lines().sorted()
   })
 }
 
@@ -142,6 +98,30 @@ test "there's a shortage just when the plain version finds one" (seed: u64) with
     if slots > 0 {
       expect run_command("--slots {slots - 1}", input: input).exit_code == 1
     }
+  })
+}
+
+test "the summary is true, and a tighter grid moves nothing" (seed: u64) with scenarios {
+  set_time_limit(120s)
+  var rng = random.new(seed)
+  var outputs = draw_outputs(edit rng, 1 + rng.below(12), 4)
+  if rng.below(2) == 0 { outputs = outputs.map(each => each.made_awkward()) }
+  (input, steps) = (input_for(outputs, edit rng), [0, 3, 1_000_000][rng.below(3)])
+  fewest = fewest_slots(outputs)
+  scenarios.run(main.main, autostart: false, () => {
+    lines = run_command("--slots 200 --steps {steps}", input: input).stdout
+      .lines()
+      .map(line => Text(line))
+    used = number_after(lines[0], "Used ")
+    if lines[0] != "Used {fewest} of 200 slots, which is the fewest possible." {
+      least = number_after(lines[0].trim_suffix("."), "rule out ")
+      expect lines[0]
+        == "Used {used} of 200 slots. The search ran out of steps before it could rule out {least}."
+      expect steps < 1_000_000 and least < used and least <= fewest
+    }
+
+    tight = run_command("--slots {used} --steps {steps}", input: input).stdout
+    expect tight.lines()[1..].join("\n") == lines[1..].join("\n")
   })
 }
 

@@ -3,7 +3,7 @@
 import random
 import server/scenarios { CommandResult, run_command }
 import ./drawn { Output, blends, draw_outputs, fewest_slots, input_for, merged, permitting }
-import ./helpers { number_in }
+import ./helpers { number_after }
 import ./main
 import ./sweep
 
@@ -14,11 +14,6 @@ type Checker { rng: random.Rng, seen: Map<Text, Int> = Map() }
 
 fn Checker.run(edit self, outputs: [Output], slots: Int, steps: Int) -> CommandResult {
   run_command("--slots {slots} --steps {steps}", input: input_for(outputs, edit @rng))
-}
-
-fn number_after(text: Str, start: Str) -> Int {
-  (_, some(rest)) = text.cut_text(start) else panic("`{start}` is missing from `{text}`")
-  number_in(rest.cut(' ').0)
 }
 
 fn slots(count: Int) -> Text {
@@ -84,7 +79,7 @@ fn Checker.check_need(edit self, paragraph: Str, outputs: [Output]) -> Int {
     else panic("`{lines[0]}` is about something else")
   @check_reason(reason, need, outputs)
 
-  largest_first = merged(outputs).sorted_by(each => (-each.part_count(), names(each, outputs)))
+  largest_first = merged(outputs).sorted_by(each => (-each.part_count(), each.names(outputs)))
   expect lines[1..].map(line => line.words().list().join(" "))
     == largest_first.map(value => row_for(value, outputs))
   need
@@ -106,7 +101,7 @@ fn Checker.check_reason(edit self, reason: Str, need: Int, outputs: [Output]) {
     expect reason == "the search ruled out every arrangement in {slots(need - 1)}:"
   } else {
     name = reason.cut(' ').0
-    value = values.first_where(each => names(each, outputs)[0] == name) else panic("no such name")
+    value = values.first_where(each => each.names(outputs)[0] == name) else panic("no such name")
     (width, height) = value.blocks()[0]
     full = blocks.sum(block => if block.0 == 4 { block.1 } else { 0 })
     rest = if full > 0 { ", and values that are four parts wide fill {full} more" } else { "" }
@@ -114,14 +109,6 @@ fn Checker.check_reason(edit self, reason: Str, need: Int, outputs: [Output]) {
     expect reason == "{name} spans {slots(height)} in a row{rest}:"
     expect width < 4 and need == height + full
   }
-}
-
-// The names that a merged value is read by.
-fn names(value: Output, outputs: [Output]) -> List<Text> {
-  outputs
-    .filter(each => each.group == value.group and each.is_read())
-    .map(each => each.name)
-    .sorted()
 }
 
 fn row_for(value: Output, outputs: [Output]) -> Text {
@@ -132,7 +119,7 @@ fn row_for(value: Output, outputs: [Output]) -> Text {
     }
   }
 
-  var row = "{names(value, outputs).join(" = ")} {value.type_word()}"
+  var row = "{value.names(outputs).join(" = ")} {value.type_word()}"
   if value.is_indexed() { row.add(" indexed") }
   if value.may_split { row.add(" split") }
   "{row} {parts(value.part_count())} read by {readers.join(", ")}"
@@ -165,7 +152,7 @@ fn suggested_names(message: Str) -> List<Text> {
 // Each way of leaving one merged value out of the suggested names.
 fn shorter_lists(suggested: [Text], outputs: [Output]) -> List<List<Text>> {
   values = merged(outputs.filter(each => suggested.has(each.name)))
-  values.map(value => suggested.filter(name => not names(value, outputs).has(name)))
+  values.map(value => suggested.filter(name => not value.names(outputs).has(name)))
 }
 
 fn Checker.check_drawn(edit self) {

@@ -1,0 +1,130 @@
+// Checks on drawn pipelines that nothing is split unless that saves a slot. It goes by the printed
+// maps, and uses none of the program's code but main.
+import random
+import server/scenarios { run_command }
+import ./drawn { Output, draw_outputs, fewest_slots, input_for, merged }
+import ./helpers { number_after }
+import ./main
+import ./printed { Finder, read_map }
+import ./sweep
+
+// What lies in one block unless it's split: an indexed array, or one element of any other value.
+type Run { value: Output, is_whole: Bool, whole_columns: Int }
+
+fn runs_of(value: Output, at: Finder) -> List<Run> {
+  elements = List.filled_by(value.length else 1, element => element)
+  elements.chunks(if value.is_indexed() { elements.size } else { 1 }).map(run => {
+    whole_columns = List
+      .filled_by(value.columns, column => column)
+      .count(column => lie_together(at, run, column, column + 1, value.rows))
+    Run { value, is_whole: lie_together(at, run, 0, value.columns, value.rows), whole_columns }
+  })
+}
+
+// Whether the columns `start..end` of these elements make one block.
+fn lie_together(at: Finder, elements: [Int], start: Int, end: Int, rows: Int) -> Bool {
+  corner = at.get(elements[0], start, 0)
+  var slot = corner.slot
+  for element in elements {
+    for column in start..end {
+      for row in 0..rows {
+        place = at.get(element, column, row)
+        if (place.slot, place.part) != (slot, corner.part + row) { return false }
+      }
+
+      slot += 1
+    }
+  }
+
+  true
+}
+
+fn Run.length(self) -> Int {
+  if @value.is_indexed() { @value.length else 1 } else { 1 }
+}
+
+fn Run.area(self) -> Int { @length() * @value.columns * @value.rows }
+
+fn Run.whole(self) -> List<(Int, Int)> { [(@value.rows, @value.columns * @length())] }
+
+// Its blocks if it kept this many columns whole, and the rest were cut into single rows.
+fn Run.cut(self, kept: Int) -> List<(Int, Int)> {
+  List.filled(kept, (@value.rows, @length()))
+    + List.filled((@value.columns - kept) * @value.rows, (1, @length()))
+}
+
+fn Run.blocks(self) -> List<(Int, Int)> {
+  if @is_whole { @whole() } else { @cut(@whole_columns) }
+}
+
+// Takes the runs of one blending mode, in order of name and element.
+fn check_runs(runs: [Run]) {
+  slots = sweep.fewest_slots(runs.flat_map(each => each.blocks()))
+  for at, run in runs {
+    if run.is_whole { continue }
+    others = runs[..at] + runs[at + 1..]
+
+    // It can't be whole, even if every smaller run that may be split is split in its place.
+    yielding = others.flat_map(other => {
+      yields = other.value.may_split and (other.area() < run.area() or not other.is_whole)
+      if yields { other.cut(0) } else { other.whole() }
+    })
+
+    expect sweep.fewest_slots(run.whole() + yielding) > slots
+
+    if run.whole_columns < run.value.columns {
+      as_they_are = others.flat_map(other => other.blocks())
+      expect sweep.fewest_slots(run.cut(run.whole_columns + 1) + as_they_are) > slots
+    }
+
+    // Of those that are alike, the later ones are split first.
+    for later in runs[at + 1..] {
+      is_alike = later.whole() == run.whole() and later.cut(0) == run.cut(0)
+      expect not (is_alike and later.value.may_split and later.is_whole)
+    }
+  }
+}
+
+// Returns whether anything was split.
+fn check_drawn(edit rng: random.Rng) -> Bool {
+  outputs = draw_outputs(edit rng, 1 + rng.below(9), 3)
+    .map(each => Output { ..each, may_split: each.may_split or each.group % 2 == 0 })
+  text = run_command("--slots 200", input: input_for(outputs, edit rng)).stdout
+  used = number_after(text, "Used ")
+  expect used == fewest_slots(outputs)
+
+  map = read_map(text, "producer p", outputs)
+  var runs = List<Run>(), announced = List<Text>()
+  for value in merged(outputs).sorted_by(each => each.names(outputs)) {
+    own = runs_of(value, Finder { map, name: value.name })
+    if own.any(run => not run.is_whole) {
+      announced.push("Split {value.names(outputs).join(" = ")}.")
+    }
+
+    runs.append(own)
+  }
+
+  expect text.lines().filter(line => line.starts_with("Split ")).map(line => Text(line))
+    == announced
+  for _, alike in runs.group_by(run => run.value.blend) { check_runs(alike) }
+
+  unsplit = fewest_slots(outputs.map(each => Output { ..each, may_split: false }))
+  expect announced.is_empty() == (used == unsplit)
+  used < unsplit
+}
+
+test "each split saves a slot, and larger values are kept whole first" (seed: u64) with scenarios {
+  set_time_limit(120s)
+  var rng = random.new(seed)
+  scenarios.run(main.main, autostart: false, () => { _ = check_drawn(edit rng) })
+}
+
+test "many of the drawn pipelines are split, and all keep those rules" with scenarios {
+  set_time_limit(120s)
+  var rng = random.new(1), with_splits = 0
+  scenarios.run(main.main, autostart: false, () => {
+    for _ in 0..500 { with_splits += Int(check_drawn(edit rng)) }
+  })
+
+  expect with_splits >= 100
+}

@@ -1,7 +1,9 @@
 // Matches the consumers' inputs with the producer's outputs, removes the outputs that nobody reads,
 // and merges the declared duplicates.
+part proofs/link
+
 import graph { UnionFind }
-import ./pipeline { Declaration, Origin, Pipeline, Stage, refuse }
+import ./pipeline { Declaration, Duplicates, Origin, Pipeline, Stage, refuse }
 import ./value { Blend, ValueType }
 
 // A value that has to be passed. It has several names if duplicates were merged into it.
@@ -38,11 +40,56 @@ pub spec fn Interface.is_from(self, producer: Stage) -> Bool {
   }
 }
 
+pub spec fn is_read(name: Text, consumers: [Stage]) -> Bool {
+  any consumer in consumers { consumer.values.has(name) }
+}
+
+// `held` has a number for the data in each output, as it might be on some run of the producer.
+pub spec fn is_as_declared(held: Map<Text, Size>, duplicates: [Duplicates]) -> Bool {
+  every same in duplicates {
+    every name in same.names { held.get(name) == held.get(same.names[0]) }
+  }
+}
+
+// Two outputs are duplicates if the `same` lines leave no way for them to hold different data.
+pub spec fn are_duplicates(a: Text, b: Text, duplicates: [Duplicates]) -> Bool {
+  opaque
+  every held: Map<Text, Size> {
+    if is_as_declared(held, duplicates) { held.get(a) == held.get(b) }
+  }
+}
+
+// Each varying has a name, and its names are just those that lead to it.
+pub spec fn Interface.lists_its_names(self) -> Bool {
+  has_no_others = every index, varying in @varyings {
+    varying.names.size > 0 and every name in varying.names { @varying_of.get(name) == index }
+  }
+
+  has_no_others and every name, index in @varying_of {
+    index < @varyings.size and @varyings[index].names.has(name)
+  }
+}
+
 pub fn link(pipeline: Pipeline) -> Interface {
   claim if succeeds { result.is_from(pipeline.producer) }
   claim if succeeds {
     every consumer in pipeline.consumers {
       every name, input in consumer.values { result.carries(name, input) }
+    }
+  }
+
+  // Nothing is passed but the outputs that are read.
+  claim if succeeds {
+    result.lists_its_names()
+      and every name, _ in result.varying_of { is_read(name, pipeline.consumers) }
+  }
+
+  // Duplicates are merged, and outputs that may differ never overwrite each other.
+  claim if succeeds {
+    every a, a_index in result.varying_of {
+      every b, b_index in result.varying_of {
+        (a_index == b_index) == are_duplicates(a, b, pipeline.duplicates)
+      }
     }
   }
 
@@ -54,6 +101,18 @@ pub fn link(pipeline: Pipeline) -> Interface {
   names = is_indexed.keys().sorted()
   for at, name in names {
     invariant interface.is_from(producer)
+    invariant interface.lists_its_names()
+    invariant every done, index in interface.varying_of {
+      is_indexed.has(done)
+        and group_of.get(done) is some(group)
+        and varying_of_group.get(group) == index
+    }
+
+    invariant every _, index in varying_of_group { index < interface.varyings.size }
+    invariant every a, a_index in varying_of_group {
+      every b, b_index in varying_of_group { a == b or a_index != b_index }
+    }
+
     invariant every done in names[..at] {
       interface.varying_of.get(done) is some(index)
         and (interface.varyings[index].is_indexed or is_indexed.get(done) != true)
@@ -72,6 +131,10 @@ fn gather_inputs(pipeline: Pipeline) -> Map<Text, Bool> {
     every consumer in pipeline.consumers {
       every name, input in consumer.values { is_gathered(name, input, pipeline.producer, result) }
     }
+  }
+
+  claim if succeeds {
+    every name, _ in result { is_read(name, pipeline.consumers) }
   }
 
   var is_indexed = Map<Text, Bool>()
@@ -101,7 +164,11 @@ spec fn is_gathered(
 // Adds an output to the varying at `index`, which is a new one if that's just past the end.
 fn Interface.add(edit self, producer: Stage, name: Text, index: Size, is_indexed: Bool) {
   proved require @is_from(producer)
+  proved require @lists_its_names(), not @varying_of.has(name) or @varying_of.get(name) == index
   claim @is_from(producer)
+  claim @lists_its_names()
+  claim @varyings.size == max(old @varyings.size, index + 1)
+  claim every other, at in @varying_of { other == name or (old @varying_of).get(other) == at }
   claim @varying_of.get(name) == index and (@varyings[index].is_indexed or not is_indexed)
   claim every other, at in old @varying_of {
     other == name
@@ -126,18 +193,53 @@ fn Interface.add(edit self, producer: Stage, name: Text, index: Size, is_indexed
 
 // Gives each output a number, which it shares only with its duplicates and with theirs.
 fn duplicate_groups(pipeline: Pipeline) -> Map<Text, Size> {
-  var group_of = Map<Text, Size>(), groups = UnionFind.new()
-  for name, _ in pipeline.producer.values { group_of[name] = group_of.size }
-
-  for same in pipeline.duplicates {
-    first = find_output(pipeline.producer, same.names[0], same.origin)
-    for name in same.names[1..] {
-      check_alike(find_output(pipeline.producer, name, same.origin), first, same.origin)
-      _ = groups.union(group_of[name], group_of[first.name])
+  claim if succeeds {
+    every a, a_group in result {
+      every b, b_group in result {
+        (a_group == b_group) == are_duplicates(a, b, pipeline.duplicates)
+      }
     }
   }
 
-  for _, edit group in group_of { group = groups.find(group) }
+  var group_of = Map<Text, Size>(), groups = UnionFind.new()
+  for name, _ in pipeline.producer.values {
+    invariant every done, number in group_of { number < group_of.size and not _rest.has(done) }
+    invariant every a, a_number in group_of {
+      every b, b_number in group_of { a == b or a_number != b_number }
+    }
+
+    group_of[name] = group_of.size
+  }
+
+  spec number_of = group_of
+  prove joins_only_duplicates(groups, group_of, pipeline.duplicates)
+  for line, same in pipeline.duplicates {
+    invariant joins_only_duplicates(groups, group_of, pipeline.duplicates)
+    invariant every done in pipeline.duplicates[..line] { joins_all(groups, group_of, done.names) }
+
+    first = find_output(pipeline.producer, same.names[0], same.origin)
+    for at in 1..same.names.size {
+      invariant joins_only_duplicates(groups, group_of, pipeline.duplicates)
+      invariant every done in pipeline.duplicates[..line] {
+        joins_all(groups, group_of, done.names)
+      }
+
+      invariant joins_all(groups, group_of, same.names[..at])
+
+      name = same.names[at]
+      check_alike(find_output(pipeline.producer, name, same.origin), first, same.origin)
+      proof listed_are_duplicates(pipeline.duplicates, line, at)
+      _ = groups.union(group_of[name], group_of[same.names[0]])
+    }
+  }
+
+  labels = groups.labels(group_of.size)
+  for _, edit group in group_of { group = labels[group] }
+  prove every name, number in number_of { group_of.get(name) == groups.smallest_in_set(number) }
+  prove every name, _ in group_of { number_of.has(name) }
+
+  // The groups are themselves one way for the outputs to hold data, so duplicates share a group.
+  prove is_as_declared(group_of, pipeline.duplicates)
   group_of
 }
 

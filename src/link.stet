@@ -70,12 +70,35 @@ pub spec fn Interface.lists_its_names(self) -> Bool {
   }
 }
 
+pub spec fn is_indexed_by(name: Text, stage: Stage) -> Bool {
+  stage.values.get(name) is some(value) and value.is_indexed
+}
+
+// It's only indexed if a stage indexes it, and only kept whole if the producer asks for that.
+// Either can cost slots.
+pub spec fn Varying.has_no_needless_limits(self, pipeline: Pipeline) -> Bool {
+  is_indexed = any name in @names {
+    is_indexed_by(name, pipeline.producer)
+      or any consumer in pipeline.consumers { is_indexed_by(name, consumer) }
+  }
+
+  is_kept_whole = any name in @names {
+    pipeline.producer.values.get(name) is some(output) and not output.may_split
+  }
+
+  (is_indexed or not @is_indexed) and (is_kept_whole or @may_split)
+}
+
 pub fn link(pipeline: Pipeline) -> Interface {
   claim if succeeds { result.is_from(pipeline.producer) }
   claim if succeeds {
     every consumer in pipeline.consumers {
       every name, input in consumer.values { result.carries(name, input) }
     }
+  }
+
+  claim if succeeds {
+    every varying in result.varyings { varying.has_no_needless_limits(pipeline) }
   }
 
   // Nothing is passed but the outputs that are read.
@@ -102,6 +125,7 @@ pub fn link(pipeline: Pipeline) -> Interface {
   for at, name in names {
     invariant interface.is_from(producer)
     invariant interface.lists_its_names()
+    invariant every varying in interface.varyings { varying.has_no_needless_limits(pipeline) }
     invariant every done, index in interface.varying_of {
       is_indexed.has(done)
         and group_of.get(done) is some(group)
@@ -119,7 +143,7 @@ pub fn link(pipeline: Pipeline) -> Interface {
     }
 
     index = varying_of_group.get_or_insert(group_of[name], interface.varyings.size)
-    interface.add(producer, name, index, is_indexed[name])
+    interface.add(pipeline, name, index, is_indexed[name])
   }
 
   interface
@@ -134,7 +158,10 @@ fn gather_inputs(pipeline: Pipeline) -> Map<Text, Bool> {
   }
 
   claim if succeeds {
-    every name, _ in result { is_read(name, pipeline.consumers) }
+    every name, is_indexed in result {
+      is_read(name, pipeline.consumers)
+        and (not is_indexed or any consumer in pipeline.consumers { is_indexed_by(name, consumer) })
+    }
   }
 
   var is_indexed = Map<Text, Bool>()
@@ -162,10 +189,14 @@ spec fn is_gathered(
 }
 
 // Adds an output to the varying at `index`, which is a new one if that's just past the end.
-fn Interface.add(edit self, producer: Stage, name: Text, index: Size, is_indexed: Bool) {
-  proved require @is_from(producer)
+fn Interface.add(edit self, pipeline: Pipeline, name: Text, index: Size, is_indexed: Bool) {
+  proved require @is_from(pipeline.producer)
+  proved require every varying in @varyings { varying.has_no_needless_limits(pipeline) }
+  proved require not is_indexed
+    or any consumer in pipeline.consumers { is_indexed_by(name, consumer) }
   proved require @lists_its_names(), not @varying_of.has(name) or @varying_of.get(name) == index
-  claim @is_from(producer)
+  claim @is_from(pipeline.producer)
+  claim every varying in @varyings { varying.has_no_needless_limits(pipeline) }
   claim @lists_its_names()
   claim @varyings.size == max(old @varyings.size, index + 1)
   claim every other, at in @varying_of { other == name or (old @varying_of).get(other) == at }
@@ -176,7 +207,7 @@ fn Interface.add(edit self, producer: Stage, name: Text, index: Size, is_indexed
         and (@varyings[at].is_indexed or not (old @varyings)[at].is_indexed)
   }
 
-  output = producer.values[name]
+  output = pipeline.producer.values[name]
   Declaration { value_type, blend, may_split, .. } = output
   if index == @varyings.size {
     @varyings.push(Varying { names: [], value_type, blend, is_indexed, may_split })

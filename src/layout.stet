@@ -20,6 +20,14 @@ pub type Layout {
   }
   // Nothing is overwritten, and no slot has two blending modes.
   claim shares_slots_safely(@varyings, @placements)
+  // A piece has nothing that its value doesn't. A map can only name one element or all of them, so
+  // unless the value is indexed, a piece has just one.
+  claim every v, varying in @varyings {
+    every placement in @placements[v] {
+      placement.piece.is_within(Piece.whole(varying.value_type))
+        and (varying.is_indexed or placement.piece.elements.size == 1)
+    }
+  }
   // Each piece of an indexed array has all of its elements, so they're equally spaced.
   claim every v, varying in @varyings {
     every placement in @placements[v] {
@@ -77,9 +85,14 @@ fn is_in_grid(placement: Placement, slots: Size) -> Bool {
 
 fn is_permitted_cut(varying: Varying, piece: Piece) -> Bool {
   whole = Piece.whole(varying.value_type)
-  keeps_spacing = not varying.is_indexed or piece.elements == whole.elements
+  has_right_elements = if varying.is_indexed {
+    piece.elements == whole.elements
+  } else {
+    piece.elements.size == 1
+  }
+
   keeps_together = varying.may_split or not splits(piece, varying.value_type)
-  piece.is_within(whole) and keeps_spacing and keeps_together
+  piece.is_within(whole) and has_right_elements and keeps_together
 }
 
 fn splits(piece: Piece, value_type: ValueType) -> Bool {

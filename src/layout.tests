@@ -61,3 +61,8 @@ test "only an array that isn't indexed may have its elements apart" {
   expect not accepts([indexed], [[first, second]])
   expect accepts([indexed], [[whole_at(indexed, 2, 3)]])
 }
+
+test "an array that isn't indexed needs a piece for each element, or its map would lose some" {
+  array = varying("float[2]")
+  expect not accepts([array], [[whole_at(array, 0, 0)]])
+}

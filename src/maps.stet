@@ -1,29 +1,31 @@
 // Writes each stage's map, which has a line such as `uv  slot[2].zw  smooth` for each vector.
 import ./layout { Layout }
-import ./link { Interface, Varying }
-import ./piece { Placement, Span }
+import ./line { Line, lines_of }
+import ./link { Interface }
+import ./piece { Span }
 import ./pipeline { Stage }
 import ./value { ValueType }
 
 // The lines for each value that a stage writes or reads, in order of name.
 pub type StageMap = Map<Text, Text>
 
-data Line { value: Text, place: Text }
+data Words { value: Text, place: Text }
 
 pub fn producer_map(interface: Interface, layout: Layout) -> StageMap {
-  var lines_of = Map<Text, List<Line>>(), value_width = 0, place_width = 0
+  var words_of = Map<Text, List<Words>>(), value_width = 0, place_width = 0
   for name, index in interface.varying_of {
-    lines = layout.placements[index].flat_map(each => describe(name, layout.varyings[index], each))
+    lines =
+      lines_of(layout, index).map(line => describe(name, layout.varyings[index].value_type, line))
     for line in lines {
       value_width = max(value_width, line.value.size)
       place_width = max(place_width, line.place.size)
     }
 
-    lines_of[name] = lines
+    words_of[name] = lines
   }
 
   var map = StageMap()
-  for name, lines in lines_of {
+  for name, lines in words_of {
     blend = layout.varyings[interface.varying_of[name]].blend.word
     var text = ""
     for line in lines {
@@ -50,17 +52,21 @@ pub fn consumer_map(consumer: Stage, producer: StageMap) -> StageMap {
 }
 
 // In an indexed array, one line stands for every element `i`.
-fn describe(name: Str, varying: Varying, placement: Placement) -> List<Line> {
-  piece = placement.piece
-  element = if varying.is_indexed { "i" } else { "{piece.elements.start}" }
-  stride = piece.columns.size
-  step = if not varying.is_indexed { "" } else if stride == 1 { "+i" } else { "+{stride}*i" }
-  parts = letters(Span { start: placement.part, size: piece.rows.size })
+fn describe(name: Str, value_type: ValueType, line: Line) -> Words {
+  element = if line.element is some(number) { "{number}" } else { "i" }
+  step = if line.element is not none {
+    ""
+  } else if line.stride == 1 {
+    "+i"
+  } else {
+    "+{line.stride}*i"
+  }
 
-  List.filled_by(piece.columns.size, offset => Line {
-    value: spell(name, varying.value_type, element, piece.columns.start + offset, piece.rows),
-    place: "slot[{placement.slot + offset}{step}].{parts}",
-  })
+  parts = letters(Span { start: line.first.part, size: line.rows.size })
+  Words {
+    value: spell(name, value_type, element, line.column, line.rows),
+    place: "slot[{line.first.slot}{step}].{parts}",
+  }
 }
 
 // Names some rows of a value as a shader would, as in `bones[2][1].xy`.

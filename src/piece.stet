@@ -69,6 +69,9 @@ pub fn Piece.divide(self) -> List<Piece> {
 }
 
 pub fn Placement.cell_of(self, component: Component) -> Cell {
+  require @piece.has(component)
+  claim never panics
+
   element = component.element - @piece.elements.start
   column = component.column - @piece.columns.start
   row = component.row - @piece.rows.start

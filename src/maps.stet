@@ -4,21 +4,40 @@ import ./line { Line, lines_of }
 import ./link { Interface }
 import ./piece { Span }
 import ./pipeline { Stage }
-import ./value { ValueType }
+import ./value { Blend, ValueType }
 
 // The lines for each value that a stage writes or reads, in order of name.
 pub type StageMap = Map<Text, Text>
 
 data Words { value: Text, place: Text }
 
+// How wide the first two columns of the maps are.
+data Widths { value: Size = 0, place: Size = 0 }
+
 pub fn producer_map(interface: Interface, layout: Layout) -> StageMap {
-  var words_of = Map<Text, List<Words>>(), value_width = 0, place_width = 0
+  proved require layout.varyings == interface.varyings
+
+  // The map has just the outputs that are passed, each with the lines of its own varying.
+  claim every name: Text { result.has(name) == interface.varying_of.has(name) }
+  claim any widths: Widths {
+    every name, index in interface.varying_of {
+      result.get(name)
+        == write(words_for(name, layout, index), layout.varyings[index].blend, widths)
+    }
+  }
+
+  var words_of = Map<Text, List<Words>>(), widths = Widths {}
   for name, index in interface.varying_of {
-    lines =
-      lines_of(layout, index).map(line => describe(name, layout.varyings[index].value_type, line))
+    invariant every done, words in words_of {
+      interface.varying_of.get(done) is some(at) and identical(words, words_for(done, layout, at))
+    }
+
+    invariant every other, _ in interface.varying_of { _rest.has(other) or words_of.has(other) }
+
+    lines = words_for(name, layout, index)
     for line in lines {
-      value_width = max(value_width, line.value.size)
-      place_width = max(place_width, line.place.size)
+      widths.value = max(widths.value, line.value.size)
+      widths.place = max(widths.place, line.place.size)
     }
 
     words_of[name] = lines
@@ -26,13 +45,19 @@ pub fn producer_map(interface: Interface, layout: Layout) -> StageMap {
 
   var map = StageMap()
   for name, lines in words_of {
-    blend = layout.varyings[interface.varying_of[name]].blend.word
-    var text = ""
-    for line in lines {
-      text.add("  {line.value.pad_end(value_width)}  {line.place.pad_end(place_width)}  {blend}\n")
+    invariant every done, text in map {
+      interface.varying_of.get(done) is some(at)
+        and words_of.get(done) is some(words)
+        and text == write(words, layout.varyings[at].blend, widths)
     }
 
-    map[name] = text
+    invariant every other, _ in words_of { _rest.has(other) or map.has(other) }
+
+    map[name] = write(lines, layout.varyings[interface.varying_of[name]].blend, widths)
+  }
+
+  prove every name, index in interface.varying_of {
+    map.get(name) == write(words_for(name, layout, index), layout.varyings[index].blend, widths)
   }
 
   map
@@ -49,6 +74,21 @@ pub fn consumer_map(consumer: Stage, producer: StageMap) -> StageMap {
   }
 
   map
+}
+
+fn words_for(name: Str, layout: Layout, index: Size) -> List<Words> {
+  lines_of(layout, index).map(line => describe(name, layout.varyings[index].value_type, line))
+}
+
+fn write(lines: [Words], blend: Blend, widths: Widths) -> Text {
+  var text = ""
+  for line in lines {
+    text.add(
+      "  {line.value.pad_end(widths.value)}  {line.place.pad_end(widths.place)}  {blend.word}\n"
+    )
+  }
+
+  text
 }
 
 // In an indexed array, one line stands for every element `i`.

@@ -5,6 +5,8 @@ import ./pack { Limits, Packing }
 import ./pipeline { Pipeline }
 
 pub fn report(pipeline: Pipeline, interface: Interface, packing: Packing, limits: Limits) -> Text {
+  proved require packing.layout.varyings == interface.varyings
+
   var text = summary(packing, limits)
   for name in pipeline.producer.values.keys().sorted() {
     if not interface.varying_of.has(name) { text.add("Removed {name}, which nobody reads.\n") }

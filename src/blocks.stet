@@ -69,6 +69,7 @@ pub fn Blocks.lower_bound(self) -> Bound {
         == stack_of_blocks(@counts.entry_list(), width)
     }
 
+    // The bounds that use `tallest` need a block of that height to exist.
     invariant every width in 1..=4 { is_a_height(tallest[width], width, self) }
 
     stacked[shape.width] += shape.height * count

@@ -235,15 +235,11 @@ fn duplicate_groups(pipeline: Pipeline) -> Map<Text, Size> {
   var group_of = Map<Text, Size>(), groups = UnionFind.new()
   for name, _ in pipeline.producer.values {
     invariant every done, number in group_of { number < group_of.size and not _rest.has(done) }
-    invariant every a, a_number in group_of {
-      every b, b_number in group_of { a == b or a_number != b_number }
-    }
 
     group_of[name] = group_of.size
   }
 
   spec number_of = group_of
-  prove joins_only_duplicates(groups, group_of, pipeline.duplicates)
   for line, same in pipeline.duplicates {
     invariant joins_only_duplicates(groups, group_of, pipeline.duplicates)
     invariant every done in pipeline.duplicates[..line] { joins_all(groups, group_of, done.names) }
@@ -251,10 +247,6 @@ fn duplicate_groups(pipeline: Pipeline) -> Map<Text, Size> {
     first = find_output(pipeline.producer, same.names[0], same.origin)
     for at in 1..same.names.size {
       invariant joins_only_duplicates(groups, group_of, pipeline.duplicates)
-      invariant every done in pipeline.duplicates[..line] {
-        joins_all(groups, group_of, done.names)
-      }
-
       invariant joins_all(groups, group_of, same.names[..at])
 
       name = same.names[at]
@@ -267,7 +259,6 @@ fn duplicate_groups(pipeline: Pipeline) -> Map<Text, Size> {
   labels = groups.labels(group_of.size)
   for _, edit group in group_of { group = labels[group] }
   prove every name, number in number_of { group_of.get(name) == groups.smallest_in_set(number) }
-  prove every name, _ in group_of { number_of.has(name) }
 
   // The groups are themselves one way for the outputs to hold data, so duplicates share a group.
   prove is_as_declared(group_of, pipeline.duplicates)

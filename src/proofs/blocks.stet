@@ -109,21 +109,10 @@ proof fn spots_hold_stack(entries: [MapEntry<Shape, Size>], spots: [Spot], width
 
   if entries.last() is some(last) {
     spec others = spots.filter(spot => spot.shape != last.key)
-    prove every entry in entries[..entries.size - 1] {
-      entry.value <= others.count(spot => spot.shape == entry.key)
-    } by {
-      other_shapes_stay(spots, last.key, entry.key)
-    }
 
     spots_hold_stack(entries[..entries.size - 1], others, width)
     stack_without_shape(spots, last.key, width)
   }
-}
-
-proof fn other_shapes_stay(spots: [Spot], removed: Shape, shape: Shape) {
-  require shape != removed
-  claim spots.filter(spot => spot.shape != removed).count(spot => spot.shape == shape)
-    == spots.count(spot => spot.shape == shape)
 }
 
 proof fn stack_without_shape(spots: [Spot], shape: Shape, width: Int) {

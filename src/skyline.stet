@@ -207,5 +207,7 @@ fn find_valley(room: Room) -> Valley {
 
 // A position is as good as its mirror image, so the two share an entry.
 fn unmirrored(room: Room) -> Room {
+  claim result == room or result[..] == room[..].reversed()
+
   if (room[0], room[1]) <= (room[3], room[2]) { room } else { [room[3], room[2], room[1], room[0]] }
 }

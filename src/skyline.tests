@@ -58,6 +58,47 @@ test "a pinwheel is found, though no straight cut divides it" {
   expect is_arranged([(3, 2), (1, 5), (3, 4), (1, 7), (2, 3)], 9)
 }
 
+test "a block may have to leave a gap to its left" {
+  expect agrees_with_plain([(1, 3), (1, 3), (2, 1), (2, 2), (2, 3), (3, 1), (3, 2)])
+}
+
+// No drawn set of blocks has shown a slip in the next two shortcuts, so they're tried directly.
+test "a gap is only ruled out if another block would fit in it" {
+  (sizes, is_tried) = each(
+    ([(2, 3), (1, 4)], true),  // The other block is higher than the gap.
+    ([(1, 3), (2, 3)], true),  // It's wider than the gap.
+    ([(1, 3), (1, 3)], false),
+    ([(2, 3), (1, 3)], false),
+  )
+  search = Search.new(blocks_of(sizes))
+  (width, height) = sizes[0]
+
+  var tried: Move? = none, leaves_gap = false
+  while search.next_move([9; 4], tried) is some(move) {
+    if move.block is some(kind) and search.kinds[kind].shape == Shape { width, height } {
+      if move.part == 1 {
+        leaves_gap = true
+        expect move.after[0] == 9 - height
+      }
+    }
+
+    tried = move
+  }
+
+  expect leaves_gap == is_tried
+}
+
+test "each choice of the blocks that are left has a code of its own" {
+  var codes = Set<Int>()
+  for choice in 0..4 * 3 * 2 {
+    var search = Search.new(blocks_of([(3, 1), (3, 1), (3, 1), (2, 2), (2, 2), (1, 5)]))
+    for kind, placed in [choice % 4, choice / 4 % 3, choice / 12] { search.count(kind, -placed) }
+    codes.add(search.code)
+  }
+
+  expect codes.size == 24
+}
+
 test "with room to stack every block, the first try succeeds" (drawn: List<(Width, SmallHeight)>) {
   sizes = drawn.map(((w, h)) => (Int(w), Int(h)))
   expect is_arranged(sizes, sizes.sum(size => size.1), steps: 0)

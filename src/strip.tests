@@ -40,6 +40,15 @@ test "it finds the fewest slots for up to a dozen blocks" {
   expect searched >= 100
 }
 
+test "it finds the fewest slots for low blocks of many shapes, which have to interlock" {
+  set_time_limit(120s)
+  var rng = random.new(2)
+  for _ in 0..5000 {
+    sizes = List.filled_by(7 + rng.below(3), _ => (1 + rng.below(3), 1 + rng.below(4)))
+    expect best_of(sizes, 1_000_000).bound.slots == sweep.fewest_slots(sizes)
+  }
+}
+
 test "single parts fill the gaps before they take a new slot" {
   sizes = [(4, 1), (3, 2), (1, 1), (1, 1), (1, 1)]
   expect best_of(sizes[..4], 0).arrangement.slots == 3

@@ -67,3 +67,9 @@ test "a search that runs out of steps doesn't rule out splitting" {
   expect explanation(outputs, 6, steps: 0).ends_with("whether more splitting would help.")
   expect explanation(outputs, 6).contains("They would fit with `split` on ")
 }
+
+test "a shortage is exact only if every blending mode's search finished" {
+  outputs = "a mat3x2; b mat3x2; c mat2[3]; d mat2[3] flat"
+  expect explanation(outputs, 9, steps: 6).starts_with("the values need at least 10 slots, ")
+  expect explanation(outputs, 9).starts_with("the values need 10 slots, ")
+}

@@ -128,3 +128,20 @@ test "many of the drawn pipelines are split, and all keep those rules" with scen
 
   expect with_splits >= 100
 }
+
+test "however short the search is, it only splits if that beats keeping all whole" with scenarios {
+  set_time_limit(120s)
+  var rng = random.new(2)
+  scenarios.run(main.main, autostart: false, () => {
+    for _ in 0..500 {
+      outputs = draw_outputs(edit rng, 4 + rng.below(12), 4)
+        .map(each => if each.group % 3 == 0 { each } else { each.made_awkward() })
+      whole = outputs.map(each => Output { ..each, may_split: false })
+      arguments = "--slots 500 --steps {rng.below(4)}"
+      text = run_command(arguments, input: input_for(outputs, edit rng)).stdout
+      unsplit = run_command(arguments, input: input_for(whole, edit rng)).stdout
+      saved = number_after(unsplit, "Used ") - number_after(text, "Used ")
+      expect saved >= 0 and text.contains("\nSplit ") == (saved > 0)
+    }
+  })
+}

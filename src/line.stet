@@ -53,6 +53,13 @@ pub fn lines_of(layout: Layout, index: Size) -> List<Line> {
     }
   }
 
+  // No line names a number that the value doesn't have.
+  claim every line in result {
+    0 <= (line.element else 0) < varying.value_type.elements()
+      and 0 <= line.column < varying.value_type.columns
+      and line.rows.end() <= varying.value_type.rows
+  }
+
   // Each line of an indexed array has one formula for all of its elements.
   claim every line in result { (line.element is none) == varying.is_indexed }
 

@@ -10,7 +10,8 @@ packs the rest by bounded search. It prints a matching map for every stage, or e
 
 It reads any number of files, so each stage can have its own, or else standard input. `--slots N` is
 the size of the grid (16 by default). `--steps N` is how many moves a search may take back (a million
-by default), and each blending mode gets up to three searches. Finding splits to suggest takes more.
+by default), and each blending mode gets up to three searches. Finding splits to suggest takes
+further searches.
 
 | Exit code | Meaning |
 |-|-|
@@ -85,25 +86,41 @@ each stage from that run's maps.
 
 ## What's proved, checked and tested
 
-**Proved,** for every input that it accepts:
-- A consumer's map has just the values that it reads, each with exactly the producer's lines.
-- Each value is packed with the type and blending mode that its stages declare. It's packed as
-  indexed if any of them indexes it, and as splittable only if the producer permits that. This
-  rests on a check, made on every run, that merged duplicates have one type and blending mode.
+**Proved,** for all declarations that it accepts:
+- An output is passed if a consumer reads it, and only then.
+- Two outputs that are passed share a place if `same` lines tie them together, directly or through
+  others, and only then.
+- Each value is packed with the type and blending mode that its stages declare. This rests on a
+  check, made on every run, that merged duplicates have one type and blending mode.
+- A value is packed as indexed just if a stage indexes it, and as splittable just if the producer
+  permits that for each name that it's read by.
+- The producer's map has the lines of each value that's passed. A consumer's map has just the values
+  that it reads, each with exactly the producer's lines.
+- Counting never asks for more slots than a set of blocks needs, however they're arranged. A block is
+  a piece of a value that has to stay together. This proof stops at the blocks of one blending mode:
+  cutting the values into blocks and adding up the modes are only tested.
 
-**Checked on every run,** before anything is printed. The search isn't proved to keep these rules,
-but the check is proved to stop any packing that breaks one:
+**Checked on every run,** before anything is printed. The search isn't proved to keep these rules.
+But a check is proved to stop any packing that breaks one, and the slots, strides and parts in the
+maps' lines are proved to keep them after that:
 - Every number of every packed value has one part to itself, inside the grid.
 - Values with different blending modes never share a slot.
 - An indexed array is equally spaced.
 - No vector or matrix is split without permission.
 
-**Only tested:**
-- Reading the declarations, removing just the unused values and merging just the declared duplicates.
-- Writing places as text. Tests read the printed maps back, and check every rule against them.
-- That "the fewest possible" and a shortage are true. Tests compare them with a brute-force search.
-- That a split is made only to save a slot, and that suggested splits work.
-- That the order of the declarations doesn't affect any place.
+**Only tested,** mostly by running the command on drawn pipelines with every kind of value and
+blending mode:
+- Reading the declarations, and that valid ones are accepted and packed.
+- Spelling a line as text, and putting the report together. Tests read the printed maps back, and
+  check every rule against them.
+- That "the fewest possible" and a shortage are true, beyond the proof above. Nothing proves that the
+  search is right when it rules out an arrangement. Tests compare the command with a brute-force
+  search on up to four values, and with a second plain search on up to twelve.
+- Each number, reason and row in a shortage's message, against that second search.
+- That each split saves a slot, and that larger values are kept whole first.
+- That suggested splits work, that none of them could be left out, and that "Splitting more values
+  wouldn't be enough" is true. Each suggestion is also packed before it's printed.
+- That neither the order of the declarations nor `--slots` affects any place.
 
 ## The code
 
@@ -114,4 +131,6 @@ but the check is proved to stop any packing that breaks one:
 | pack, split, piece | Cut values into pieces, and decide which to split |
 | blocks, strip, skyline | Bound and search for an arrangement of rectangles |
 | layout | States the rules, and checks a packing against them |
+| line | Works out what each line of a map says, and proves the rules of the lines |
 | maps, report, explain | Write the maps, or explain a shortage |
+| proofs/ | Holds the lemmas for link and blocks |

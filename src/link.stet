@@ -241,6 +241,7 @@ fn duplicate_groups(pipeline: Pipeline) -> Map<Text, Size> {
 
   spec number_of = group_of
   for line, same in pipeline.duplicates {
+    // A set holds nothing but duplicates, and each line so far lies within one set.
     invariant joins_only_duplicates(groups, group_of, pipeline.duplicates)
     invariant every done in pipeline.duplicates[..line] { joins_all(groups, group_of, done.names) }
 

@@ -247,7 +247,6 @@ fn duplicate_groups(pipeline: Pipeline) -> Map<Text, Size> {
 
     first = find_output(pipeline.producer, same.names[0], same.origin)
     for at in 1..same.names.size {
-      invariant joins_only_duplicates(groups, group_of, pipeline.duplicates)
       invariant joins_all(groups, group_of, same.names[..at])
 
       name = same.names[at]

@@ -36,6 +36,13 @@ test "each stage can have a file of its own, in any order" with scenarios {
   })
 }
 
+test "a comment ends at a lone CR, so the inputs after it aren't lost" with scenarios {
+  with_tool(() => {
+    input = "producer v\nout a float\nconsumer p  # the pixel stage\rin a float\r"
+    expect run_command("", input: input).stdout.ends_with("\nconsumer p\n  a  slot[0].x  smooth\n")
+  })
+}
+
 test "a stage may read nothing" with scenarios {
   with_tool(() => {
     expect run_command("--slots 0", input: "producer v\nconsumer p").stdout

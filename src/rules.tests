@@ -125,6 +125,29 @@ test "the summary is true, and a tighter grid moves nothing" (seed: u64) with sc
   })
 }
 
+// Gives each line its own indent, comment and ending.
+fn restyled(input: Str, edit rng: random.Rng) -> Text {
+  var text = ""
+  for line in input.lines() {
+    text.add([" ", "\t", "\t  "][rng.below(3)])
+    text.add(line)
+    text.add(["", "#", " # in v0 float", "\t# é # é"][rng.below(4)])
+    text.add(["\n", "\r\n", "\r"][rng.below(3)])
+  }
+
+  text
+}
+
+test "comments and line endings change neither the maps nor a mistake's line" (seed: u64)
+    with scenarios {
+  var rng = random.new(seed)
+  input = input_for(draw_outputs(edit rng, 5, 4), edit rng) + each("", "in missing float\n")
+  scenarios.run(main.main, autostart: false, () => {
+    expect run_command("--slots 200", input: restyled(input, edit rng))
+      == run_command("--slots 200", input: input)
+  })
+}
+
 test "damaged input is refused or packed, and never causes a panic" (seed: u64, byte: u8)
     with scenarios {
   var rng = random.new(seed)

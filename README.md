@@ -40,7 +40,8 @@ further searches.
       in decal_uv   vec2        noperspective
 
 A value has a name and a type, and then any of the words below. An input has to have the name, type
-and blending mode of an output. `same` lists outputs that always hold the same data.
+and blending mode of an output. `same` lists outputs that always hold the same data. `#` begins a
+comment, which ends with its line, at LF, CR LF or CR.
 
 - **Types** are GLSL's: `float`, `int`, `uint`, `vec2` to `vec4`, `ivec2` to `ivec4`, `uvec2` to
   `uvec4`, `mat2` to `mat4`, `matCxR` with C columns of R rows, and arrays such as `vec3[8]`.

@@ -46,7 +46,10 @@ pub fn parse(sources: [Source]) -> Pipeline {
   var reader = Reader {}
   for source in sources {
     reader.role = none
-    for index, line in source.text.trim_prefix("\u{feff}").lines() {
+
+    // As in GLSL, a CR ends a line by itself too. `lines` drops a byte-order mark.
+    text = source.text.replace("\r\n", "\n").replace("\r", "\n")
+    for index, line in text.lines() {
       (content, _) = line.cut('#')
       reader.read_line(content.words().list(), Origin { file: source.name, line: index + 1 })
     }

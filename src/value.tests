@@ -16,6 +16,10 @@ test "other spellings are refused" {
   expect ValueType.parse("vec2{each("[", "[]", "[0]", "[-1]", "[2][2]", "[2147483648]")}") is none
 }
 
+test "a length with a leading zero is refused, since it's octal in GLSL" {
+  expect ValueType.parse("float[010]") is none
+}
+
 test "each blending mode has a word of its own" {
   blend = each(Blend.all)
   expect Blend.parse(blend.word) == blend

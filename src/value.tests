@@ -11,6 +11,18 @@ test "a type is written as it was read" {
   expect ValueType.parse(word)?.spelling() == word
 }
 
+// Tries every way of adding up to `more` characters to a length.
+fn check_lengths(start: Str, more: Int) {
+  word = "vec2[{start}]"
+  if ValueType.parse(word) is some(parsed) { expect parsed.spelling() == word }
+  if more == 0 { return }
+  for next in "0189x+-_.eu".chars { check_lengths("{start}{next}", more - 1) }
+}
+
+test "a length is only accepted as it would be written, so no other number can be meant" {
+  check_lengths("", 4)
+}
+
 test "other spellings are refused" {
   expect ValueType.parse(each("", "vec", "vec1", "vec5", "mat2x", "mat2x5", "imat2")) is none
   expect ValueType.parse("vec2{each("[", "[]", "[0]", "[-1]", "[2][2]", "[2147483648]")}") is none

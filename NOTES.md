@@ -41,5 +41,6 @@
 - If counting alone shows a shortage, there's no search, and the message says "at least".
 - There has to be one producer and at least one consumer, each with a name of its own. A file begins
   with a stage, and doesn't continue the one before.
+- An array's length is a plain decimal number. A leading zero is refused, since GLSL means octal by it.
 - An array's length and `--slots` go up to 2,147,483,647, as a shader's indexes do. Memory grows with
   the slots that are used.

@@ -46,6 +46,7 @@ pub fn ValueType.part_count(self) -> Int { @elements() * @columns * @rows }
 pub fn ValueType.parse(word: Str) -> ValueType? {
   (element, some(rest)) = word.cut('[') else return parse_element(word)
   digits = try rest.strip_suffix("]")
+  if digits.starts_with("0") { return none }  // GLSL would read it as octal.
   length = try Length.of(try digits.parse_digits(10))
   ValueType { ..try parse_element(element), length }
 }

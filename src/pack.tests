@@ -61,6 +61,10 @@ test "no more is split than the saving needs" {
   expect piece_counts("a vec3[8] split") == [6 + 2 * 3]
 }
 
+test "of values that are equally large, the earlier names stay whole, whatever their shapes" {
+  expect piece_counts("a vec4 split; b mat2 split; c vec4 split") == [1, 1, 4]
+}
+
 test "a split matrix keeps whole columns where it can" {
   expect slots_for("a mat4x2 split") == 2 and piece_counts("a mat4x2 split") == [4]
 }

@@ -62,33 +62,34 @@ fn check_runs(runs: [Run]) {
   slots = sweep.fewest_slots(runs.flat_map(each => each.blocks()))
   for at, run in runs {
     if run.is_whole { continue }
-    others = runs[..at] + runs[at + 1..]
 
-    // It can't be whole, even if every smaller run that may be split is split in its place.
-    yielding = others.flat_map(other => {
-      yields = other.value.may_split and (other.area() < run.area() or not other.is_whole)
-      if yields { other.cut(0) } else { other.whole() }
-    })
+    // It can't be whole, even if every run that may be split is split in its place, as long as that
+    // run is smaller, or is as large and comes later.
+    var yielding = List<(Int, Int)>()
+    for other_at, other in runs {
+      if other_at == at { continue }
+      ranks_lower = (-other.area(), other_at) > (-run.area(), at)
+      yields = other.value.may_split and (ranks_lower or not other.is_whole)
+      yielding.append(if yields { other.cut(0) } else { other.whole() })
+    }
 
     expect sweep.fewest_slots(run.whole() + yielding) > slots
 
     if run.whole_columns < run.value.columns {
-      as_they_are = others.flat_map(other => other.blocks())
+      as_they_are = (runs[..at] + runs[at + 1..]).flat_map(other => other.blocks())
       expect sweep.fewest_slots(run.cut(run.whole_columns + 1) + as_they_are) > slots
-    }
-
-    // Of those that are alike, the later ones are split first.
-    for later in runs[at + 1..] {
-      is_alike = later.whole() == run.whole() and later.cut(0) == run.cut(0)
-      expect not (is_alike and later.value.may_split and later.is_whole)
     }
   }
 }
 
-// Returns whether anything was split.
 fn check_drawn(edit rng: random.Rng) -> Bool {
   outputs = draw_outputs(edit rng, 1 + rng.below(9), 3)
     .map(each => Output { ..each, may_split: each.may_split or each.group % 2 == 0 })
+  check_splits(outputs, edit rng)
+}
+
+// Returns whether anything was split.
+fn check_splits(outputs: [Output], edit rng: random.Rng) -> Bool {
   text = run_command("--slots 200", input: input_for(outputs, edit rng)).stdout
   used = number_after(text, "Used ")
   expect used == fewest_slots(outputs)
@@ -127,6 +128,41 @@ test "many of the drawn pipelines are split, and all keep those rules" with scen
   })
 
   expect with_splits >= 100
+}
+
+test "values of one size and several shapes are kept whole in order of name" with scenarios {
+  set_time_limit(120s)
+
+  // Each shape is a number of columns, a number of rows and the length of an indexed array.
+  shapes: List<(Int, Int, Int?)> = each(
+    [(1, 4, none), (2, 2, none), (1, 2, 2)],
+    [(2, 3, none), (3, 2, none), (1, 3, 2), (1, 2, 3)],
+    [(2, 4, none), (4, 2, none), (2, 2, 2)],
+  )
+  var rng = random.new(3), with_splits = 0
+  scenarios.run(main.main, autostart: false, () => {
+    for _ in 0..150 {
+      outputs = List.filled_by(3 + rng.below(4), group => {
+        (columns, rows, length) = shapes[rng.below(shapes.size)]
+        Output {
+          name: "v{group}",
+          scalar: "float",
+          columns,
+          rows,
+          length,
+          blend: "smooth",
+          may_split: rng.below(5) > 0,
+          group,
+          is_in: [true, true, false],
+          is_indexed_in: [false, length is not none, false],
+        }
+      })
+
+      with_splits += Int(check_splits(outputs, edit rng))
+    }
+  })
+
+  expect with_splits >= 20
 }
 
 test "however short the search is, it only splits if that beats keeping all whole" with scenarios {

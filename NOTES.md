@@ -30,9 +30,11 @@
 - Duplicates are transitive. They must have the same type and blending mode, even if they're unused.
 - A duplicate that nobody reads is removed like any other output, and its `indexed` and `split` don't
   count. A merged value is indexed if any of its names is, and may be split only if all of them may.
-- When something has to be split, larger values are kept whole first, and then earlier names. A
-  matrix keeps whole columns where it can, and a vector is cut into single numbers. If the
-  search runs out of steps, more of the permitted values may be split than was necessary.
+- When something has to be split, larger values are kept whole first, and then earlier names. Each
+  element of an array that isn't indexed counts as a value here, so two values may be split where
+  more elements of one would do. A matrix keeps whole columns where it can, and a vector is cut into
+  single numbers. If the search runs out of steps, more of the permitted values may be split than
+  was necessary.
 - An indexed array is split lengthwise, so each piece has all of the elements, one slot apart.
 - Only arrays can be `indexed`. A matrix whose columns are picked at run time shouldn't be `split`.
 - The splits that a shortage suggests are enough to fit, and none of them could be left out. A

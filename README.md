@@ -118,7 +118,7 @@ blending mode:
   search is right when it rules out an arrangement. Tests compare the command with a brute-force
   search on up to four values, and with a second plain search on up to twelve.
 - Each number, reason and row in a shortage's message, against that second search.
-- That each split saves a slot, and that larger values are kept whole first.
+- That each split saves a slot, and that larger values and then earlier names are kept whole first.
 - That suggested splits work, that none of them could be left out, and that "Splitting more values
   wouldn't be enough" is true. Each suggestion is also packed before it's printed.
 - That neither the order of the declarations nor `--slots` affects any place.

@@ -55,6 +55,10 @@ fn shortest(blocks: Blocks, steps: Size) -> strip.Best {
 
 fn Item.is_divisible(self) -> Bool { @may_split and @piece.atom_count() > 1 }
 
+fn Item.is_like(self, other: Item) -> Bool {
+  @piece.shape() == other.piece.shape() and @piece.atom_shape() == other.piece.atom_shape()
+}
+
 // The arrangement always holds just these blocks, and never grows.
 type Joiner { blocks: Blocks, arrangement: Arrangement, steps: Size }
 
@@ -64,10 +68,9 @@ fn Joiner.join_all(edit self, items: [Item]) -> List<Item> {
   var done = items.filter(item => not item.is_divisible()), smaller = List<Item>()
   divisible =
     items.filter(item => item.is_divisible()).sorted_by(item => -item.piece.shape().area())
-  for _, alike in divisible.group_by(item => (item.piece.shape(), item.piece.atom_shape())) {
-    count = @join_most(alike[0].piece, alike.size)
-    done.extend(alike[..count])
-    for item in alike[count..] {
+  for _, tied in divisible.group_by(item => item.piece.shape().area()) {
+    left_over = @join_in_order(tied, edit done)
+    for item in left_over.sorted_by(item => (item.owner, item.piece.first())) {
       for piece in item.piece.divide() { smaller.push(Item { ..item, piece }) }
     }
   }
@@ -76,24 +79,40 @@ fn Joiner.join_all(edit self, items: [Item]) -> List<Item> {
   done
 }
 
-// Joins atoms into as many as `limit` pieces like this one, and returns how many.
-fn Joiner.join_most(edit self, piece: Piece, limit: Size) -> Size {
-  if @join(piece, limit) { return limit }
+// Joins each item that fits with the earlier ones, and adds it to `done`. Returns the others.
+fn Joiner.join_in_order(edit self, items: [Item], edit done: List<Item>) -> List<Item> {
+  if items.is_empty() { return [] }
+  count = @join_most(items)
+  done.extend(items[..count])
+  misfit = items.get(count) else return []
 
-  var joined: Size = 0, too_many = limit
+  // A later item like it can't fit either, so there's just one round for each shape.
+  rest = items[count..]
+  rest.filter(item => item.is_like(misfit))
+    + @join_in_order(rest.filter(item => not item.is_like(misfit)), edit done)
+}
+
+// Joins as many of the first items as it can, and returns how many.
+fn Joiner.join_most(edit self, items: [Item]) -> Size {
+  if @join(items) { return items.size }
+
+  var joined: Size = 0, too_many = items.size
   while too_many - joined > 1 {
     middle = (joined + too_many) / 2
-    if @join(piece, middle - joined) { joined = middle } else { too_many = middle }
+    if @join(items[joined..middle]) { joined = middle } else { too_many = middle }
   }
 
   joined
 }
 
 // Changes nothing but the steps if the joined pieces aren't found to fit.
-fn Joiner.join(edit self, piece: Piece, count: Size) -> Bool {
+fn Joiner.join(edit self, items: [Item]) -> Bool {
   var joined = copy @blocks
-  joined.remove(piece.atom_shape(), count * piece.atom_count())
-  joined.add(piece.shape(), count)
+  for item in items {
+    joined.remove(item.piece.atom_shape(), item.piece.atom_count())
+    joined.add(item.piece.shape(), 1)
+  }
+
   :found(arrangement) = strip.fit(joined, @arrangement.slots, edit @steps) else return false
   @blocks = joined
   @arrangement = arrangement

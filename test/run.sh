@@ -51,6 +51,12 @@ awk 'BEGIN { for (i = 0; i < 40000; i++) print "a" i " vec3" }' | declare_all
 expect_exit 1 --slots 30000 producer consumer
 [ "$(tail -n 1 err | tr , '\n' | wc -l)" -eq 10000 ]
 
+# One value has thousands of names, and the thousands of other rows aren't padded to match it.
+awk 'BEGIN { for (i = 0; i < 2000; i++) print "a" i " float\nb" i " float" }' | declare_all
+awk 'BEGIN { printf "same"; for (i = 0; i < 2000; i++) printf " a%d", i }' >> producer
+expect_exit 1 producer consumer
+[ "$(wc -c < err)" -lt 200000 ] || { echo "the message has $(wc -c < err) bytes"; exit 1; }
+
 echo 'a mat4[2147483647] split' | declare_all
 expect_exit 1 --slots 2147483647 producer consumer
 expect_text err 'the values need at least 8,589,934,588 slots'

@@ -125,6 +125,22 @@ test "the summary is true, and a tighter grid moves nothing" (seed: u64) with sc
   })
 }
 
+test "a long name doesn't pad the other lines, in the maps or in a shortage" (seed: u64)
+    with scenarios {
+  var rng = random.new(seed)
+  outputs = draw_outputs(edit rng, 2 + rng.below(8), 4)
+    .map(each => Output { ..each, name: each.name + "x".repeat([0, 0, 30, 75, 500][rng.below(5)]) })
+  input = input_for(outputs, edit rng)
+  scenarios.run(main.main, autostart: false, () => {
+    maps = run_command("--slots 200", input: input).stdout
+    check_maps(maps, outputs, 200)
+
+    message = run_command("--slots 0", input: input).stderr
+    too_wide = " ".repeat(100)
+    expect not maps.contains(too_wide) and not message.contains(too_wide)
+  })
+}
+
 // Gives each line its own indent, comment and ending.
 fn restyled(input: Str, edit rng: random.Rng) -> Text {
   var text = ""

@@ -40,6 +40,7 @@
 - The splits that a shortage suggests are enough to fit, and none of them could be left out. A
   different list may be shorter. If the steps run out, the list still works, but may name more than
   it has to. Trying to leave out a value costs a step for each slot, as well as its search.
+- Columns are lined up, except that a name of more than 80 characters sticks out of its column.
 - If counting alone shows a shortage, there's no search, and the message says "at least".
 - There has to be one producer and at least one consumer, each with a name of its own. A file begins
   with a stage, and doesn't continue the one before.

@@ -133,5 +133,5 @@ blending mode:
 | blocks, strip, skyline | Bound and search for an arrangement of rectangles |
 | layout | States the rules, and checks a packing against them |
 | line | Works out what each line of a map says, and proves the rules of the lines |
-| maps, report, explain | Write the maps, or explain a shortage |
+| maps, report, explain, align | Write the maps, or explain a shortage |
 | proofs/ | Holds the lemmas for link and blocks |

@@ -1,5 +1,6 @@
 // Explains why values weren't packed, and what would help.
 import unicode
+import ./align { widened }
 import ./link { Varying }
 import ./pack { Limits, Need, Shortage }
 import ./pipeline { Stage }
@@ -23,10 +24,7 @@ pub fn explain(
     text.add("because {reason(need, members)}:")
 
     largest_first = members.sorted_by(varying => -varying.value_type.part_count())
-    rows = largest_first.map(varying => describe(varying, readers))
-    for line in unicode.format_table(rows, [:left, :left, :right]).lines() {
-      text.add("\n  {line}")
-    }
+    text.add(list_values(largest_first, readers))
   }
 
   text.add("\n")
@@ -67,6 +65,19 @@ fn reason(need: Need, members: [Varying]) -> Text {
   }
 }
 
+fn list_values(varyings: [Varying], readers: Map<Text, List<Text>>) -> Text {
+  names = varyings.map(varying => varying.names.join(" = "))
+  var width: Size = 0, text = ""
+  for name in names { width = widened(width, name) }
+
+  rows = varyings.map(varying => describe(varying, readers))
+  for at, line in unicode.format_table(rows, [:left, :right]).lines() {
+    text.add("\n  {names[at].pad_end(width)}  {line}")
+  }
+
+  text
+}
+
 fn describe(varying: Varying, readers: Map<Text, List<Text>>) -> List<Text> {
   var declared = varying.value_type.spelling()
   if varying.is_indexed { declared.add(" indexed") }
@@ -74,7 +85,7 @@ fn describe(varying: Varying, readers: Map<Text, List<Text>>) -> List<Text> {
 
   stages = Set.of(varying.names.flat_map(name => readers[name])).keys().sorted()
   size = parts(varying.value_type.part_count())
-  [varying.names.join(" = "), declared, size, "read by {stages.join(", ")}"]
+  [declared, size, "read by {stages.join(", ")}"]
 }
 
 fn advice(shortage: Shortage, varyings: [Varying], limits: Limits) -> Text {

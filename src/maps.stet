@@ -1,4 +1,5 @@
 // Writes each stage's map, which has a line such as `uv  slot[2].zw  smooth` for each vector.
+import ./align { widened }
 import ./layout { Layout }
 import ./line { Line, lines_of }
 import ./link { Interface }
@@ -36,8 +37,8 @@ pub fn producer_map(interface: Interface, layout: Layout) -> StageMap {
 
     lines = words_for(name, layout, index)
     for line in lines {
-      widths.value = max(widths.value, line.value.size)
-      widths.place = max(widths.place, line.place.size)
+      widths.value = widened(widths.value, line.value)
+      widths.place = widened(widths.place, line.place)
     }
 
     words_of[name] = lines

@@ -1,0 +1,13 @@
+// Lines up the columns of the maps and of a shortage's message.
+
+const widest = 80
+
+// How wide a column has to be once it has this cell. A very long cell sticks out instead, since
+// padding every other line to match would make the output grow with the square of the input.
+pub fn widened(width: Size, cell: Str) -> Size {
+  if cell.size > widest { width } else { max(width, cell.size) }
+}
+
+expect widened(5, "ab") == 5
+expect widened(5, "a".repeat(80)) == 80
+expect widened(5, "a".repeat(81)) == 5

@@ -37,6 +37,14 @@ test "the longest array is a shortage, and isn't listed element by element" {
   expect packed("a mat4[2147483647] {each("", "indexed")}") fails Shortage { found: none, .. }
 }
 
+test "millions of the longest arrays are a shortage too" {
+  longest = Varying { ..varyings_of("a mat4[2147483647] split")[0], names: [] }
+  expect pack(List.filled(2_100_000, longest), Limits { slots: 16, steps: 0 }) fails Shortage {
+    found: none,
+    ..,
+  }
+}
+
 test "no values need no slots" {
   expect pack([], Limits { slots: 0, steps: 0 }).layout.slots == 0
 }

@@ -45,6 +45,19 @@ test "millions of the longest arrays are a shortage too" {
   }
 }
 
+test "counting is exact for more of the longest arrays than memory could hold" {
+  varying = varyings_of("a mat4[2147483647] {each("", "indexed")} {each("", "split")}")[0]
+  (batches, per_batch) = (4, 1 << 25)
+  var blocks = Blocks.new()
+  for _ in 0..batches {
+    count = per_batch * piece_count(varying)
+    split.add_finest(edit blocks, first_piece(varying), varying.may_split, count)
+  }
+
+  need = Need { blend: :smooth, members: [], bound: blocks.lower_bound() }
+  expect least_slots([need]) == batches * per_batch * 4 * 2_147_483_647
+}
+
 test "no values need no slots" {
   expect pack([], Limits { slots: 0, steps: 0 }).layout.slots == 0
 }

@@ -6,9 +6,12 @@ import ./value { Width, parts_per_slot }
 
 pub data Shape { width: Width, height: Size }
 
+// A number of blocks or slots before it's compared with the grid, when it can be more than a Size.
+pub type Total = Int where it >= 0
+
 // How many blocks there are of each shape. Blocks of one shape are interchangeable, so nothing
 // needs to tell them apart until they've all been placed.
-pub type Blocks { pub readonly counts: Map<Shape, Size> = Map() }
+pub type Blocks { pub readonly counts: Map<Shape, Total> = Map() }
 
 // A block with its first slot and its first part.
 pub data Spot { shape: Shape, slot: Size, part: Size }
@@ -22,7 +25,7 @@ pub type Reason =
   | wide   // The blocks that are two or more parts wide can't all lie beside each other.
   | tried  // The search ruled out every arrangement.
 
-pub data Bound { slots: Size, reason: Reason }
+pub data Bound { slots: Total, reason: Reason }
 
 // The spots are inside the grid, and no two of them overlap.
 pub spec fn Arrangement.is_valid(self) -> Bool {
@@ -46,9 +49,11 @@ pub fn Shape.area(self) -> Size { @width * @height }
 
 pub fn Blocks.new() -> Blocks { Blocks {} }
 
-pub fn Blocks.add(edit self, shape: Shape, count: Size) { @counts.get_or_insert(shape, 0) += count }
+pub fn Blocks.add(edit self, shape: Shape, count: Total) {
+  @counts.get_or_insert(shape, 0) += count
+}
 
-pub fn Blocks.remove(edit self, shape: Shape, count: Size) { @counts[shape] -= count }
+pub fn Blocks.remove(edit self, shape: Shape, count: Total) { @counts[shape] -= count }
 
 // The slots that the blocks would take if none lay beside another.
 pub fn Blocks.stacked_height(self) -> Size {

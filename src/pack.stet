@@ -1,6 +1,6 @@
 // Packs varyings into slots. Blending modes can't share a slot, so each mode is packed by itself,
 // into a run of slots of its own.
-import ./blocks { Blocks, Bound, Shape }
+import ./blocks { Blocks, Bound, Shape, Total }
 import ./layout { Layout }
 import ./link { Varying }
 import ./piece { Piece, Placement, Span }
@@ -20,7 +20,7 @@ pub data Need { blend: Blend, members: List<Size>, bound: Bound }
 // `found` is the fewest slots that the search reached, or none if the bounds alone were too high.
 pub data Shortage { needs: List<Need>, found: Size? }
 
-pub fn least_slots(needs: [Need]) -> Size { needs.sum(need => need.bound.slots) }
+pub fn least_slots(needs: [Need]) -> Total { needs.sum(need => need.bound.slots) }
 
 // If it isn't certain, a longer search might find a packing.
 pub fn Shortage.is_certain(self, limits: Limits) -> Bool { least_slots(@needs) > limits.slots }

@@ -4,7 +4,7 @@
 part of blocks
 
 // The total height of the blocks that have this width.
-spec fn stack_of_blocks(entries: [MapEntry<Shape, Size>], width: Int) -> Int {
+spec fn stack_of_blocks(entries: [MapEntry<Shape, Total>], width: Int) -> Int {
   entries.sum(entry => if entry.key.width == width { entry.key.height * entry.value } else { 0 })
 }
 
@@ -102,7 +102,7 @@ proof fn load_holds_spot(spots: [Spot], at: Size, part: Int) {
 }
 
 // Each shape's blocks have spots of their own, so the spots are stacked at least as high.
-proof fn spots_hold_stack(entries: [MapEntry<Shape, Size>], spots: [Spot], width: Int) {
+proof fn spots_hold_stack(entries: [MapEntry<Shape, Total>], spots: [Spot], width: Int) {
   require entries.all_distinct(entry => entry.key)
   require every entry in entries { entry.value <= spots.count(spot => spot.shape == entry.key) }
   claim 0 <= stack_of_blocks(entries, width) <= stack_of_spots(spots, width)

@@ -77,6 +77,13 @@ test "a permitted split that saves no slot isn't made" {
   expect piece_counts("a vec3 split; b vec3 split; c mat4 split") == [1, 1, 1]
 }
 
+test "nothing is split if a search that's cut short only ties with the whole values" {
+  outputs =
+    "a vec2 split; b vec4[3] indexed split; c vec2[1] indexed; d mat2[1]; e float[4] indexed"
+  layout = packed(outputs, steps: 1).layout
+  expect layout.slots == 7 and layout.placements.all(pieces => pieces.size == 1)
+}
+
 test "no more is split than the saving needs" {
   expect piece_counts("a vec3 split; b vec3 split; c vec3 split; d vec3 split") == [1, 1, 1, 3]
   expect piece_counts("a vec3[8] split") == [6 + 2 * 3]

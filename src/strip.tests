@@ -49,6 +49,14 @@ test "it finds the fewest slots for low blocks of many shapes, which have to int
   }
 }
 
+// Suggested splits are trimmed with part of the steps, and then have to fit with all of them.
+test "more steps never give a longer arrangement" (seed: u64) {
+  var rng = random.new(seed)
+  sizes = List.filled_by(5 + rng.below(12), _ => (1 + rng.below(3), 1 + rng.below(6)))
+  slots = [0, 1, 2, 3, 5, 10, 30, 100, 1000].map(steps => best_of(sizes, steps).arrangement.slots)
+  expect slots.reversed().is_sorted()
+}
+
 test "single parts fill the gaps before they take a new slot" {
   sizes = [(4, 1), (3, 2), (1, 1), (1, 1), (1, 1)]
   expect best_of(sizes[..4], 0).arrangement.slots == 3

@@ -7,6 +7,14 @@
 - **May an indexed array be spaced by less than a slot?** We say no, because graphics hardware
   picks a slot by a run-time index, but not a part. Its elements lie back to back, in the same
   parts of each slot, so an indexed `float[8]` spans eight slots and leaves room beside it.
+- **May an indexed array be spaced by more than it needs?** We say no, so "the fewest possible" and
+  a shortage are about elements that lie back to back. The spec only asks for equal spacing, and
+  gaps would very rarely save a slot, at the cost of a much larger search. A `mat2x3`, a `mat2`, a
+  `vec3`, two `vec2`s and indexed `float` arrays of 5, 5, 3 and 2 take nine slots, but would fit in
+  eight if the last two arrays used every other slot.
+- **Should a file with no stage in it be refused?** We accept one that's empty or all comments. But
+  if a consumer's file is empty by accident, the values that only it reads are removed, and the run
+  succeeds without its map.
 - **What if declared duplicates are blended differently?** They would reach a consumer as
   different numbers, so the input is refused.
 - **May whole numbers share a slot with fractions?** We say yes, if both are flat. The spec
@@ -43,7 +51,7 @@
 - Columns are lined up, except that a name of more than 80 characters sticks out of its column.
 - If counting alone shows a shortage, there's no search, and the message says "at least".
 - There has to be one producer and at least one consumer, each with a name of its own. A file begins
-  with a stage, and doesn't continue the one before.
-- An array's length is a plain decimal number. A leading zero is refused, since GLSL means octal by it.
+  with a stage, if it declares anything, and doesn't continue the one before.
+- An array's length is a decimal number. A leading zero is refused, since GLSL means octal by it.
 - An array's length and `--slots` go up to 2,147,483,647, as a shader's indexes do. Memory grows with
   the slots that are used.

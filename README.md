@@ -47,8 +47,8 @@ comment, which ends with its line, at LF, CR LF or CR.
   `uvec4`, `mat2` to `mat4`, `matCxR` with C columns of R rows, and arrays such as `vec3[8]`.
 - **A blending mode** is `smooth`, `noperspective`, one of those with `-centroid` or `-sample`, or
   `flat`. The default is `smooth`, except for whole numbers, which are always `flat`.
-- **`indexed`** says that this stage indexes the array at run time. Its elements are then equally
-  spaced for every stage. The elements of other arrays go wherever there's room.
+- **`indexed`** says that this stage indexes the array at run time. Its elements then lie back to
+  back, equally spaced for every stage. The elements of other arrays go wherever there's room.
 - **`split`**, on an output, permits cutting up its vectors and matrices, which is done only to save
   a slot. Otherwise a vector lies in neighboring parts of one slot, and a matrix's columns lie in the
   same parts of consecutive slots.
@@ -114,9 +114,10 @@ blending mode:
 - Reading the declarations, and that valid ones are accepted and packed.
 - Spelling a line as text, and putting the report together. Tests read the printed maps back, and
   check every rule against them.
-- That "the fewest possible" and a shortage are true, beyond the proof above. Nothing proves that the
-  search is right when it rules out an arrangement. Tests compare the command with a brute-force
-  search on up to four values, and with a second plain search on up to twelve.
+- That "the fewest possible" and a shortage are true, beyond the proof above. Both take an indexed
+  array's elements to lie back to back. Nothing proves that the search is right when it rules out an
+  arrangement. Tests compare the command with a brute-force search on up to four values, and with a
+  second plain search on up to twelve.
 - Each number, reason and row in a shortage's message, against that second search.
 - That each split saves a slot, and that larger values and then earlier names are kept whole first.
 - That suggested splits work, that none of them could be left out, and that "Splitting more values

@@ -27,6 +27,11 @@ test "an array's elements only have to be spaced equally if it's indexed" {
   expect slots_for("a float[8] indexed; b mat2x3[4] indexed") == 8
 }
 
+test "an indexed array's elements lie back to back, even where gaps would save a slot" {
+  arrays = "f float[5] indexed; g float[5] indexed; h float[3] indexed; j float[2] indexed"
+  expect slots_for("a mat2x3; b vec3; c mat2; d vec2; e vec2; {arrays}") == 9
+}
+
 test "values that just fit are packed, and one more part is a shortage" {
   expect packed("a mat4[4]").layout.slots == 16
   expect packed("a mat4[4]; b float") fails Shortage { found: none, .. }

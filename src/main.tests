@@ -1,5 +1,5 @@
 // These tests run the real main on a simulated machine.
-import server/scenarios { CommandResult, run_command, start_command }
+import server/scenarios { CommandResult, run_command, start_command, write_file }
 import ./helpers { all_read }
 
 const skin: [u8] = embed "../examples/skin.pack"
@@ -106,5 +106,64 @@ test "a shortage and an unfinished search have their own exit codes, and print n
 
     unfinished = run_command("--slots 6 --steps 0", input: awkward_input())
     expect unfinished.exit_code == 3 and unfinished.stdout == ""
+  })
+}
+
+// Runs it on a producer and two consumers, the first of which has this text.
+fn run_with_lit(lit: Str) -> CommandResult {
+  write_file("p.pack", "producer p\n  out a vec4\n  out b vec2\n")
+  write_file("lit.pack", lit)
+  write_file("shadow.pack", "consumer shadow\n  in b vec2\n")
+  run_command("p.pack lit.pack shadow.pack")
+}
+
+test "a named file that declares no stage is refused" with scenarios {
+  with_tool(() => {
+    lit = each("", "\u{feff}", "\u{feff}# exported for the lit stage\n\n   \n")
+    expect run_with_lit(lit) == refusal("lit.pack: this file declares no stage")
+  })
+}
+
+test "a file may have its `consumer` line alone" with scenarios {
+  with_tool(() => {
+    stdout = """
+      Used 1 of 16 slots, which is the fewest possible.
+      Removed a, which nobody reads.
+
+      producer p
+        b  slot[0].xy  smooth
+
+      consumer lit
+
+      consumer shadow
+        b  slot[0].xy  smooth
+
+      """
+    expect run_with_lit("consumer lit\n") == CommandResult { stdout }
+  })
+}
+
+test "a file with no stage takes its turn among the mistakes in reading" with scenarios {
+  with_tool(() => {
+    write_file("empty", "")
+    write_file("stray", "out x float\n")
+    no_stage = refusal("empty: this file declares no stage")
+    expect run_command("vertex empty stray") == no_stage
+    expect run_command("vertex stray empty") == refusal("stray:1: `out` belongs under the producer")
+
+    // These mistakes aren't found until all of the files have been read.
+    expect run_command(each("empty", "vertex empty", "vertex wrong empty")) == no_stage
+
+    // A file that can't be read at all comes before any mistake in the others.
+    expect run_command("{each("empty", "stray")} nothing")
+      == refusal("nothing: no such file or folder")
+  })
+}
+
+test "standard input isn't a named file, whatever a file is called" with scenarios {
+  with_tool(() => {
+    expect run_command("", input: "") == refusal("there's no producer")
+    write_file("<stdin>", "")
+    expect run_command("vertex pixel <stdin>") == refusal("<stdin>: this file declares no stage")
   })
 }

@@ -55,7 +55,7 @@ fn main() -> u8 {
 // Only comments can hold anything but ASCII, so their encoding doesn't matter.
 fn read_sources(files: [cli.File]) -> List<Source> {
   if files.is_empty() {
-    return [Source { name: "<stdin>", text: io.read_stdin().utf8_lossy() }]
+    return [Source { name: "<stdin>", text: io.read_stdin().utf8_lossy(), is_stdin: true }]
   }
 
   files.map(file => Source {

@@ -1,7 +1,8 @@
 // Reads the files that declare what each stage writes or reads. README.md gives the format.
 import ./value { Blend, ValueType }
 
-pub data Source { name: Text, text: Text }
+// A file that was named, or else standard input.
+pub data Source { name: Text, text: Text, is_stdin: Bool = false }
 
 // Where something was declared.
 pub data Origin { file: Text, line: Int }
@@ -42,7 +43,19 @@ type Reader {
   role: Role? = none,
 }
 
+spec fn has_stage_from(file: Text, producer: Stage?, consumers: [Stage]) -> Bool {
+  (producer is some(stage) and stage.origin.file == file)
+    or any consumer in consumers { consumer.origin.file == file }
+}
+
 pub fn parse(sources: [Source]) -> Pipeline {
+  // No file that was named goes without a stage.
+  claim if succeeds {
+    every source in sources {
+      source.is_stdin or has_stage_from(source.name, result.producer, result.consumers)
+    }
+  }
+
   var reader = Reader {}
   for source in sources {
     reader.role = none

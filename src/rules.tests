@@ -1,7 +1,7 @@
 // Checks the rules in NOTES.md against what the command prints for drawn pipelines. It uses none of
 // the program's code but main.
 import random
-import server/scenarios { run_command }
+import server/scenarios { CommandResult, run_command, write_file }
 import ./drawn {
   Output, blends, draw_outputs, fewest_slots, input_for, merged, plain_slots, stages,
 }
@@ -161,6 +161,42 @@ test "comments and line endings change neither the maps nor a mistake's line" (s
   scenarios.run(main.main, autostart: false, () => {
     expect run_command("--slots 200", input: restyled(input, edit rng))
       == run_command("--slots 200", input: input)
+  })
+}
+
+// Shares out the stages among files, some of which may get none.
+fn in_files(input: Str, edit rng: random.Rng) -> List<Text> {
+  var files = List.filled(1 + rng.below(4), Text("")), at = 0
+  for line in input.lines() {
+    if stages.has(line) { at = rng.below(files.size) }
+    files[at].add("{line}\n")
+  }
+
+  files.map(text => restyled(["", "\n", "# consumer c\n"][rng.below(3)] + text, edit rng))
+}
+
+fn run_by_name(files: [Text]) -> CommandResult {
+  var arguments = "--slots 200"
+  for at, text in files {
+    write_file("file{at}", text)
+    arguments.add(" file{at}")
+  }
+
+  run_command(arguments)
+}
+
+test "there are maps just if every file has a stage among them" (seed: u64) with scenarios {
+  var rng = random.new(seed)
+  outputs = draw_outputs(edit rng, 5, 4)
+  files = in_files(input_for(outputs, edit rng), edit rng)
+  scenarios.run(main.main, autostart: false, () => {
+    result = run_by_name(files)
+    if files.find_where(text => not stages.any(heading => text.contains(heading))) is some(at) {
+      stderr = "slotpack: file{at}: this file declares no stage\n"
+      expect result == CommandResult { exit_code: 2, stderr }
+    } else {
+      check_maps(result.stdout, outputs, 200)
+    }
   })
 }
 

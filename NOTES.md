@@ -12,9 +12,6 @@
   gaps would very rarely save a slot, at the cost of a much larger search. A `mat2x3`, a `mat2`, a
   `vec3`, two `vec2`s and indexed `float` arrays of 5, 5, 3 and 2 take nine slots, but would fit in
   eight if the last two arrays used every other slot.
-- **Should a file with no stage in it be refused?** We accept one that's empty or all comments. But
-  if a consumer's file is empty by accident, the values that only it reads are removed, and the run
-  succeeds without its map.
 - **What if declared duplicates are blended differently?** They would reach a consumer as
   different numbers, so the input is refused.
 - **May whole numbers share a slot with fractions?** We say yes, if both are flat. The spec
@@ -29,6 +26,7 @@
 5. A value is split only when I permit it.
 6. When I'm told that my values can't fit, or can't take fewer slots, that's true.
 7. The same declarations and options give the same places, in whatever order they're written.
+8. If I get maps, every file that I named has a stage among them.
 
 ## Other rules that a user would notice
 - It takes as few slots as it can, even if there are more. `--slots` decides only whether the values
@@ -51,7 +49,10 @@
 - Columns are lined up, except that a name of more than 80 characters sticks out of its column.
 - If counting alone shows a shortage, there's no search, and the message says "at least".
 - There has to be one producer and at least one consumer, each with a name of its own. A file begins
-  with a stage, if it declares anything, and doesn't continue the one before.
+  with a stage, and doesn't continue the one before.
+- The first mistake in reading is reported, in the order of the files and their lines. That a file
+  declares no stage is found at its end, so a mistake on one of its lines comes first. A file that
+  can't be read at all comes before any of those.
 - An array's length is a decimal number. A leading zero is refused, since GLSL means octal by it.
 - An array's length and `--slots` go up to 2,147,483,647, as a shader's indexes do. Memory grows with
   the slots that are used.

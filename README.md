@@ -8,10 +8,14 @@ packs the rest by bounded search. It prints a matching map for every stage, or e
     tmp/main examples/skin.pack              # prints examples/skin.out
     tmp/main --slots 7 examples/skin.pack    # explains a shortage
 
-It reads any number of files, so each stage can have its own, or else standard input. `--slots N` is
-the size of the grid (16 by default). `--steps N` is how many moves a search may take back (a million
-by default), and each blending mode gets up to three searches. Finding splits to suggest takes
-further searches.
+It reads any number of files, so each stage can have its own, or else standard input. A named file
+that declares no stage is refused, so a consumer that reads nothing still needs its `consumer` line.
+Standard input is one text, so an empty file that was joined into it can't be seen, and the values
+that only its stage reads would be removed. **Naming the files is safer.**
+
+`--slots N` is the size of the grid (16 by default). `--steps N` is how many moves a search may take
+back (a million by default), and each blending mode gets up to three searches. Finding splits to
+suggest takes further searches.
 
 | Exit code | Meaning |
 |-|-|
@@ -88,6 +92,8 @@ each stage from that run's maps.
 ## What's proved, checked and tested
 
 **Proved,** for all declarations that it accepts:
+- A stage was read from every file that was named. That the command hands each file to the reader, and
+  prints a map for each stage, is only tested.
 - An output is passed if a consumer reads it, and only then.
 - Two outputs that are passed share a place if `same` lines tie them together, directly or through
   others, and only then.
@@ -111,7 +117,7 @@ maps' lines are proved to keep them after that:
 
 **Only tested,** mostly by running the command on drawn pipelines with every kind of value and
 blending mode:
-- Reading the declarations, and that valid ones are accepted and packed.
+- The rest of reading the declarations, and that valid ones are accepted and packed.
 - Spelling a line as text, and putting the report together. Tests read the printed maps back, and
   check every rule against them.
 - That "the fewest possible" and a shortage are true, beyond the proof above. Both take an indexed

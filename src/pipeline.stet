@@ -48,6 +48,10 @@ spec fn has_stage_from(file: Text, producer: Stage?, consumers: [Stage]) -> Bool
     or any consumer in consumers { consumer.origin.file == file }
 }
 
+spec fn Reader.has_stage_from(self, file: Text) -> Bool {
+  has_stage_from(file, @producer, @consumers)
+}
+
 pub fn parse(sources: [Source]) -> Pipeline {
   // No file that was named goes without a stage.
   claim if succeeds {
@@ -57,14 +61,23 @@ pub fn parse(sources: [Source]) -> Pipeline {
   }
 
   var reader = Reader {}
-  for source in sources {
+  for at, source in sources {
+    invariant every done in sources[..at] { done.is_stdin or reader.has_stage_from(done.name) }
+
     reader.role = none
 
     // As in GLSL, a CR ends a line by itself too. `lines` drops a byte-order mark.
     text = source.text.replace("\r\n", "\n").replace("\r", "\n")
     for index, line in text.lines() {
+      invariant every done in sources[..at] { done.is_stdin or reader.has_stage_from(done.name) }
+      invariant reader.role is none or reader.has_stage_from(source.name)
+
       (content, _) = line.cut('#')
       reader.read_line(content.words().list(), Origin { file: source.name, line: index + 1 })
+    }
+
+    if reader.role is none and not source.is_stdin {
+      fail Mistake { origin: none, message: "{source.name}: this file declares no stage" }
     }
   }
 

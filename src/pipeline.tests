@@ -37,7 +37,8 @@ test "a stage doesn't run on into the next file" {
 }
 
 test "mistakes in the stages are refused" {
-  expect mistake_in("") == "there's no producer"
+  expect mistake_in("") == "a: this file declares no stage"
+  expect mistake_in("consumer c") == "there's no producer"
   expect mistake_in("producer p") == "there's no consumer"
   expect mistake_in("producer") == "a:1: expected one name after `producer`"
   expect mistake_in("consumer a/b")

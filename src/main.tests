@@ -167,3 +167,62 @@ test "standard input isn't a named file, whatever a file is called" with scenari
     expect run_command("vertex pixel <stdin>") == refusal("<stdin>: this file declares no stage")
   })
 }
+
+test "a byte-order mark is skipped where files were joined" with scenarios {
+  with_tool(() => {
+    input = "\u{feff}producer p\n  out a vec4\n  out b vec2\n"
+      + "\u{feff}consumer lit\r\n  in a vec4\r\n"
+      + "\u{feff}# café\u{a0}\u{200b}\nconsumer shadow\n  in b vec2\n"
+    stdout = """
+      Used 2 of 16 slots, which is the fewest possible.
+
+      producer p
+        a  slot[0].xyzw  smooth
+        b  slot[1].xy    smooth
+
+      consumer lit
+        a  slot[0].xyzw  smooth
+
+      consumer shadow
+        b  slot[1].xy    smooth
+
+      """
+    expect run_command("", input: input) == CommandResult { stdout }
+  })
+}
+
+fn outside_ascii(origin: Str, code: Str) -> CommandResult {
+  refusal("{origin}: {code} isn't ASCII, so it can only be in a comment")
+}
+
+test "a character outside ASCII is refused by its code" with scenarios {
+  with_tool(() => {
+    expect run_command("", input: "producer p\n  out a\u{a0}vec4\nconsumer lit\n  in a vec4\n")
+      == outside_ascii("<stdin>:2", "U+00A0")
+    expect run_with_lit("consumer lit\n  inn a\u{200b} vec4é\n")
+      == outside_ascii("lit.pack:2", "U+200B")
+    expect run_with_lit("consumer \u{1f3ac}\n") == outside_ascii("lit.pack:1", "U+1F3AC")
+  })
+}
+
+test "a byte-order mark is refused anywhere but at the very start of a line" with scenarios {
+  with_tool(() => {
+    input = "producer p\n  out a vec4\n  out b vec2\nconsumer \u{feff}lit\n  in a vec4\n"
+    expect run_command("", input: input) == outside_ascii("<stdin>:4", "U+FEFF")
+
+    line = each(" \u{feff}", "\u{feff}\u{feff}") + "consumer lit\n"
+    expect run_with_lit(line) == outside_ascii("lit.pack:1", "U+FEFF")
+    expect run_with_lit("\n{line}") == outside_ascii("lit.pack:2", "U+FEFF")
+  })
+}
+
+test "bytes that aren't UTF-8 are refused, except in a comment" with scenarios {
+  with_tool(() => {
+    // These begin a character of three bytes, which mustn't swallow the `#` or the line's end.
+    cut_off: List<u8> = [0xe2, 0x80]
+    expect run_command("", input: concat(["producer p", cut_off, "# note\n"]))
+      == outside_ascii("<stdin>:1", "U+FFFD")
+    expect run_command("", input: concat(["producer p #", cut_off, "\nconsumer c\n"])).exit_code
+      == 0
+  })
+}

@@ -141,11 +141,12 @@ test "a long name doesn't pad the other lines, in the maps or in a shortage" (se
   })
 }
 
-// Gives each line its own indent, comment and ending.
+// Gives each line its own indent, comment and ending, and some of them a byte-order mark.
 fn restyled(input: Str, edit rng: random.Rng) -> Text {
   var text = ""
   for line in input.lines() {
-    text.add([" ", "\t", "\t  "][rng.below(3)])
+    text.add(["", "\u{feff}"][rng.below(2)])
+    text.add(["", " ", "\t", "\t  "][rng.below(4)])
     text.add(line)
     text.add(["", "#", " # in v0 float", "\t# é # é"][rng.below(4)])
     text.add(["\n", "\r\n", "\r"][rng.below(3)])
@@ -154,7 +155,7 @@ fn restyled(input: Str, edit rng: random.Rng) -> Text {
   text
 }
 
-test "comments and line endings change neither the maps nor a mistake's line" (seed: u64)
+test "comments, marks and line endings change neither the maps nor a mistake's line" (seed: u64)
     with scenarios {
   var rng = random.new(seed)
   input = input_for(draw_outputs(edit rng, 5, 4), edit rng) + each("", "in missing float\n")
@@ -197,6 +198,48 @@ test "there are maps just if every file has a stage among them" (seed: u64) with
     } else {
       check_maps(result.stdout, outputs, 200)
     }
+  })
+}
+
+test "files that are accepted by name give the same maps when they're joined" (seed: u64)
+    with scenarios {
+  var rng = random.new(seed)
+  files = in_files(input_for(draw_outputs(edit rng, 5, 4), edit rng), edit rng)
+    .filter(text => stages.any(heading => text.contains(heading)))
+    .map(text => ["", "", "\n", "\u{feff}"][rng.below(4)] + text)
+  scenarios.run(main.main, autostart: false, () => {
+    named = run_by_name(files)
+    expect (named.exit_code == 0) == files.all(text => not text.starts_with("\u{feff}\u{feff}"))
+    if named.exit_code == 0 {
+      expect run_command("--slots 200", input: files.join("")) == named
+    }
+  })
+}
+
+type OutsideAscii = Char where Int(it) > 127
+
+test "any character outside ASCII is named before its line's other mistakes, unless in a comment" (
+  seed: u64,
+  char: OutsideAscii,
+) with scenarios {
+  var rng = random.new(seed)
+  input = input_for(draw_outputs(edit rng, 5, 4), edit rng)
+  lines = input.lines()
+  at = rng.below(lines.size)
+  line = " {lines[at]}"
+  cut = 1 + rng.below(line.size)
+  damaged = "{line[..cut]}{char}{["", "é", " ?"][rng.below(3)]}{line[cut..]}"
+  with_damage = List.filled_by(lines.size, i => if i == at { damaged } else { Text(lines[i]) })
+  scenarios.run(main.main, autostart: false, () => {
+    refused = run_command("", input: restyled(with_damage.join("\n"), edit rng))
+    expect refused.exit_code == 2 and refused.stdout == ""
+    (origin, some(rest)) = refused.stderr.cut_text(" U+") else panic("there's no code")
+    code = rest.cut(' ').0
+    expect origin == "slotpack: <stdin>:{at + 1}:"
+    expect code.size >= 4 and code == code.upper_ascii() and code.parse_digits(16) == Int(char)
+
+    expect run_command("--slots 200", input: input.replace("\n", "#{damaged}\n"))
+      == run_command("--slots 200", input: input)
   })
 }
 

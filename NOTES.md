@@ -27,6 +27,8 @@
 6. When I'm told that my values can't fit, or can't take fewer slots, that's true.
 7. The same declarations and options give the same places, in whatever order they're written.
 8. If I get maps, every file that I named has a stage among them.
+9. Files that are accepted by name, and that each end with a line ending, give the same maps when
+   they're joined and piped in.
 
 ## Other rules that a user would notice
 - It takes as few slots as it can, even if there are more. `--slots` decides only whether the values
@@ -53,6 +55,7 @@
 - The first mistake in reading is reported, in the order of the files and their lines. That a file
   declares no stage is found at its end, so a mistake on one of its lines comes first. A file that
   can't be read at all comes before any of those.
+- Only one byte-order mark is skipped on a line, and only before any indent.
 - An array's length is a decimal number. A leading zero is refused, since GLSL means octal by it.
 - An array's length and `--slots` go up to 2,147,483,647, as a shader's indexes do. Memory grows with
   the slots that are used.

@@ -47,6 +47,10 @@ A value has a name and a type, and then any of the words below. An input has to 
 and blending mode of an output. `same` lists outputs that always hold the same data. `#` begins a
 comment, which ends with its line, at LF, CR LF or CR.
 
+A comment may hold anything, and a byte-order mark at the start of a line is skipped. Any other
+character outside ASCII is refused, before any other mistake on its line. The message gives the first
+one's code, such as `U+00A0` for a no-break space, or `U+FFFD` for bytes that aren't UTF-8.
+
 - **Types** are GLSL's: `float`, `int`, `uint`, `vec2` to `vec4`, `ivec2` to `ivec4`, `uvec2` to
   `uvec4`, `mat2` to `mat4`, `matCxR` with C columns of R rows, and arrays such as `vec3[8]`.
 - **A blending mode** is `smooth`, `noperspective`, one of those with `-centroid` or `-sample`, or
@@ -118,6 +122,7 @@ maps' lines are proved to keep them after that:
 **Only tested,** mostly by running the command on drawn pipelines with every kind of value and
 blending mode:
 - The rest of reading the declarations, and that valid ones are accepted and packed.
+- That files give the same maps when they're joined and piped in, if each ends with a line ending.
 - Spelling a line as text, and putting the report together. Tests read the printed maps back, and
   check every rule against them.
 - That "the fewest possible" and a shortage are true, beyond the proof above. Both take an indexed

@@ -66,14 +66,15 @@ pub fn parse(sources: [Source]) -> Pipeline {
 
     reader.role = none
 
-    // As in GLSL, a CR ends a line by itself too. `lines` drops a byte-order mark.
+    // As in GLSL, a CR ends a line by itself too. This avoids `lines`, which would let the first
+    // line have a second byte-order mark.
     text = source.text.replace("\r\n", "\n").replace("\r", "\n")
-    for index, line in text.lines() {
+    for index, line in text.split('\n').list() {
       invariant every done in sources[..at] { done.is_stdin or reader.has_stage_from(done.name) }
       invariant reader.role is none or reader.has_stage_from(source.name)
 
-      (content, _) = line.cut('#')
-      reader.read_line(content.words().list(), Origin { file: source.name, line: index + 1 })
+      origin = Origin { file: source.name, line: index + 1 }
+      reader.read_line(words_of(line, origin), origin)
     }
 
     if reader.role is none and not source.is_stdin {
@@ -87,6 +88,20 @@ pub fn parse(sources: [Source]) -> Pipeline {
   }
 
   Pipeline { producer, consumers: reader.consumers, duplicates: reader.duplicates }
+}
+
+// The words before any comment. Any line may begin with a byte-order mark, since a file that was
+// joined to another may begin there.
+fn words_of(line: Str, origin: Origin) -> List<Str> {
+  (content, _) = line.trim_prefix("\u{feff}").cut('#')
+  for char in content.chars {
+    if Int(char) > 127 {
+      code = Int(char).hex(4).upper_ascii()
+      refuse(origin, "U+{code} isn't ASCII, so it can only be in a comment")
+    }
+  }
+
+  content.words().list()
 }
 
 fn Reader.read_line(edit self, words: [Str], origin: Origin) {

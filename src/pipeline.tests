@@ -57,7 +57,8 @@ fn mistake_in_input(words: Str) -> Text { mistake_in("consumer c\nin {words}") }
 test "mistakes in a value are refused" {
   expect mistake_in_input("x") == "a:2: expected a name and a type"
   expect mistake_in_input("2x float") == "a:2: `2x` isn't a valid name for a value"
-  expect mistake_in_input("é float") == "a:2: `é` isn't a valid name for a value"
+  expect mistake_in_input("é float") == "a:2: U+00E9 isn't ASCII, so it can only be in a comment"
+  expect mistake_in_input("x-y float") == "a:2: `x-y` isn't a valid name for a value"
   expect mistake_in_input("x vec5")
     == "a:2: `vec5` isn't a type such as float, ivec2, mat3x4 or vec3[8]"
   expect mistake_in_input("x float soft")

@@ -1,21 +1,7 @@
 # Notes
 
 ## Open questions about the spec
-- **Is it a split when an array's elements lie apart?** We say no. The spec asks for equal spacing
-  only of arrays that are indexed at run time, so each element of any other array is placed by
-  itself, whole.
-- **May an indexed array be spaced by less than a slot?** We say no, because graphics hardware
-  picks a slot by a run-time index, but not a part. Its elements lie back to back, in the same
-  parts of each slot, so an indexed `float[8]` spans eight slots and leaves room beside it.
-- **May an indexed array be spaced by more than it needs?** We say no, so "the fewest possible" and
-  a shortage are about elements that lie back to back. The spec only asks for equal spacing, and
-  gaps would very rarely save a slot, at the cost of a much larger search. A `mat2x3`, a `mat2`, a
-  `vec3`, two `vec2`s and indexed `float` arrays of 5, 5, 3 and 2 take nine slots, but would fit in
-  eight if the last two arrays used every other slot.
-- **What if declared duplicates are blended differently?** They would reach a consumer as
-  different numbers, so the input is refused.
-- **May whole numbers share a slot with fractions?** We say yes, if both are flat. The spec
-  separates values only by how they're blended.
+None.
 
 ## Rules that must always hold
 1. Every consumer finds each value that it reads exactly where the producer puts it.
@@ -35,7 +21,17 @@
   fit, and never where they go.
 - Each blending mode has a run of slots to itself: the smooth ones first, then the noperspective
   ones, then flat.
-- Duplicates are transitive. They must have the same type and blending mode, even if they're unused.
+- Flat whole numbers and flat fractions may share a slot.
+- The elements of an array that isn't indexed may lie apart. Each is placed by itself, whole, and
+  that isn't a split.
+- An indexed array is spaced by no less than a slot, because graphics hardware picks a slot by a
+  run-time index, but not a part. So an indexed `float[8]` spans eight slots and leaves room beside it.
+- An indexed array's elements lie back to back, in the same parts of each slot, with no gaps. "The
+  fewest possible" and a shortage assume that, though gaps would very rarely save a slot. A `mat2x3`,
+  a `mat2`, a `vec3`, two `vec2`s and indexed `float` arrays of 5, 5, 3 and 2 take nine slots, but
+  would fit in eight if the last two arrays used every other slot.
+- Duplicates are transitive. Those that differ in type or are blended differently are refused, even
+  if they're unused.
 - A duplicate that nobody reads is removed like any other output, and its `indexed` and `split` don't
   count. A merged value is indexed if any of its names is, and may be split only if all of them may.
 - When something has to be split, larger values are kept whole first, and then earlier names. Each

@@ -61,6 +61,19 @@ echo 'a mat4[2147483647] split' | declare_all
 expect_exit 1 --slots 2147483647 producer consumer
 expect_text err 'the values need at least 8,589,934,588 slots'
 
+# Thousands of files that begin with a byte-order mark give the same maps when they're joined, and an
+# empty one among them is noticed.
+echo 'a float' | declare_all
+for i in $(seq 2000); do printf '\357\273\277consumer c%d\nin a float\n' "$i" > "stage$i"; done
+expect_exit 0 producer stage*
+mv out named
+cat producer stage* | expect_exit 0
+cmp named out
+: > stage1000
+expect_exit 2 producer stage*
+expect_text err 'stage1000: this file declares no stage'
+[ ! -s out ]
+
 # The stages can come from a pipe, and output that's lost is an error.
 echo 'a float' | declare_all
 cat producer consumer | expect_exit 0

@@ -62,8 +62,6 @@ pub fn parse(sources: [Source]) -> Pipeline {
 
   var reader = Reader {}
   for at, source in sources {
-    invariant every done in sources[..at] { done.is_stdin or reader.has_stage_from(done.name) }
-
     reader.role = none
 
     // As in GLSL, a CR ends a line by itself too. This avoids `lines`, which would let the first

@@ -1,7 +1,12 @@
 # Notes
 
 ## Open questions about the spec
-None.
+1. With `--keep`, does the end of the grid count against "room" for an array that was indexed? I took
+   it that it doesn't, since `--slots` never decides where a value goes. So an array that has grown
+   past the last slot stays, and that's a shortage.
+2. Should earlier maps be refused if the producer has a value that none of their consumers reads, as
+   when the file was cut off between two consumers? They're accepted. A stage that's missing from
+   them counts as new, so it's listed for rebuilding.
 
 ## Rules that must always hold
 1. Every consumer finds each value that it reads exactly where the producer puts it.
@@ -12,15 +17,20 @@ None.
 5. A value is split only when I permit it.
 6. When I'm told that my values can't fit, or can't take fewer slots, that's true.
 7. The same declarations and options give the same places, in whatever order they're written.
-8. If I get maps, every file that I named has a stage among them.
+8. If I get maps, every file of declarations that I named has a stage among them.
 9. Files that are accepted by name, and that each end with a line ending, give the same maps when
    they're joined and piped in.
+10. With `--keep`, a value that was passed and still is, and that isn't listed as moved, lies exactly
+    where it did.
+11. A stage whose declarations haven't changed, and that isn't listed for rebuilding, works as it was
+    built with stages that are built from the new maps.
+12. All of these rules hold with `--keep`, whatever is in its file.
 
 ## Other rules that a user would notice
 - It takes as few slots as it can, even if there are more. `--slots` decides only whether the values
   fit, and never where they go.
-- Each blending mode has a run of slots to itself: the smooth ones first, then the noperspective
-  ones, then flat.
+- Unless a value is kept, each blending mode has a run of slots to itself: the smooth ones first,
+  then the noperspective ones, then flat.
 - Flat whole numbers and flat fractions may share a slot.
 - The elements of an array that isn't indexed may lie apart. Each is placed by itself, whole, and
   that isn't a split.
@@ -54,4 +64,22 @@ None.
 - Only one byte-order mark is skipped on a line, and only before any indent.
 - An array's length is a decimal number. A leading zero is refused, since GLSL means octal by it.
 - An array's length and `--slots` go up to 2,147,483,647, as a shader's indexes do. Memory grows with
-  the slots that are used.
+  the slots, up to the last one that's used.
+
+### With `--keep`
+- A value is split or whole by where its numbers lie. If its pieces happen to lie together, it's kept
+  and printed whole, and needs no permission.
+- The maps spell a `mat2x3` like a `vec3[2]`, and an `int` like a flat `float`. A change between
+  those moves nothing, unless the place breaks a rule of the new type.
+- A value that isn't kept is listed as moved even if it lands in the same parts.
+- If an array that was indexed now reaches the earlier place of another value that could stay, it
+  has plainly grown. It then comes after all the others, whatever its name, and only stays if that
+  place was given up. Of several such arrays, the one that starts at the latest slot goes first.
+- A kept value past the end of the grid is a shortage, and doesn't move.
+- A stage that has changed between producer and consumer is new, and isn't listed as dropped.
+- Permitting a split can bring a value back to its earlier place, which may help or hurt. Suggested
+  splits, and "Splitting more values wouldn't be enough", allow for that.
+- `They would fit without --keep.` is also said when the search ran out of steps.
+- In the earlier maps, the producer's has to come first. Blank lines, the order of a map's lines and
+  a byte-order mark at the start of the file don't matter. A comment among the maps is refused, and
+  so are a piece such as `tint.xy` and an indexed array with gaps, which no run prints.

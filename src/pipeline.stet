@@ -64,9 +64,8 @@ pub fn parse(sources: [Source]) -> Pipeline {
   for at, source in sources {
     reader.role = none
 
-    // As in GLSL, a CR ends a line by itself too. This avoids `lines`, which would let the first
-    // line have a second byte-order mark.
-    text = source.text.replace("\r\n", "\n").replace("\r", "\n")
+    // This avoids `lines`, which would let the first line have a second byte-order mark.
+    text = with_line_feeds(source.text)
     for index, line in text.split('\n').list() {
       invariant every done in sources[..at] { done.is_stdin or reader.has_stage_from(done.name) }
       invariant reader.role is none or reader.has_stage_from(source.name)
@@ -87,6 +86,9 @@ pub fn parse(sources: [Source]) -> Pipeline {
 
   Pipeline { producer, consumers: reader.consumers, duplicates: reader.duplicates }
 }
+
+// Ends each line with LF. As in GLSL, a CR ends a line by itself too.
+pub fn with_line_feeds(text: Str) -> Text { text.replace("\r\n", "\n").replace("\r", "\n") }
 
 // The words before any comment. Any line may begin with a byte-order mark, since a file that was
 // joined to another may begin there.
@@ -135,7 +137,7 @@ fn Reader.read_line(edit self, words: [Str], origin: Origin) {
 
 fn Reader.begin_stage(edit self, role: Role, words: [Str], origin: Origin) {
   [name] = words else refuse(origin, "expected one name after `{role.name}`")
-  if name.bytes.skip(0, stage_name_bytes) < name.size {
+  if not is_stage_name(name) {
     refuse(origin, "a stage's name may only have letters, digits, `_`, `-` and `.`")
   }
 
@@ -204,8 +206,10 @@ const identifier_bytes = ascii_set_where(c => c is 'a'..='z' | 'A'..='Z' | '0'..
 
 const stage_name_bytes = ascii_set_where(c => identifier_bytes.has(c) or c is '-' | '.')
 
-fn is_identifier(word: Str) -> Bool {
-  not word[0].is_digit() and word.bytes.skip(0, identifier_bytes) == word.size
+pub fn is_stage_name(word: Str) -> Bool { word.bytes.skip(0, stage_name_bytes) == word.size }
+
+pub fn is_identifier(word: Str) -> Bool {
+  word.size > 0 and not word[0].is_digit() and word.bytes.skip(0, identifier_bytes) == word.size
 }
 
 pub fn refuse(origin: Origin, message: Str) -> never { fail Mistake { origin, message } }

@@ -48,6 +48,10 @@ pub fn Entry.parse(words: [Str]) -> Entry? {
   if is_identifier(name) and entry.fits_a_type() { entry } else { none }
 }
 
+pub fn Entry.cells(self) -> List<Cell> {
+  List.filled_by(@width, offset => Cell { ..@first, part: @first.part + offset })
+}
+
 // Whether it names both an element and a column.
 pub fn Entry.is_in_matrix_array(self) -> Bool { @subscripts.size + Int(@stride is not none) == 2 }
 

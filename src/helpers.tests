@@ -1,4 +1,5 @@
 import ./blocks { Blocks, Shape, Spot }
+import ./earlier { Earlier }
 import ./link { Varying }
 import ./pipeline { Pipeline, Source }
 import ./plain
@@ -38,6 +39,16 @@ pub fn all_read(outputs: Str) -> Text {
 
 pub fn varyings_of(outputs: Str) -> List<Varying> {
   link.link(pipeline_of(all_read(outputs))).varyings
+}
+
+// Reads a producer's map, whose lines are separated by semicolons, and are smooth by default.
+pub fn earlier_of(lines: Str) -> Earlier {
+  var text = "producer p\n"
+  for line in lines.split(';') {
+    text.add(if line.words().count() == 2 { "{line} smooth\n" } else { "{line}\n" })
+  }
+
+  earlier.parse(Source { name: "old", text: "{text}consumer c\n" })
 }
 
 pub fn number_in(text: Str) -> Int { text.to_int() else panic("`{text}` isn't a number") }

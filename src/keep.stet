@@ -1,0 +1,139 @@
+// Decides which values stay where an earlier run put them.
+import sorted { SortedMap }
+import ./earlier { Earlier }
+import ./link { Varying }
+import ./piece { Cell, Placement, Span }
+import ./reuse
+import ./value { Blend, parts_per_slot }
+
+// `place` is an index of the earlier places.
+pub data Stay { place: Size, placements: List<Placement> }
+
+// The values that are kept, by the index of each one's varying.
+pub type Kept = Map<Size, Stay>
+
+// A name whose earlier place would do for its varying, if no other value were in the way.
+data Candidate { name: Text, owner: Size, stay: Stay }
+
+pub fn choose(varyings: [Varying], earlier: Earlier) -> Kept {
+  var candidates = List<Candidate>()
+  for owner, varying in varyings {
+    for name in varying.names {
+      place = earlier.place_of.get(name) else continue
+      placements = reuse.placements_at(earlier.places[place], varying) else continue
+      candidates.push(Candidate { name, owner, stay: Stay { place, placements } })
+    }
+  }
+
+  var kept = Kept(), taken = Lanes.new()
+  for candidate in take in_turn(candidates, earlier) {
+    if kept.has(candidate.owner) { continue }
+    if taken.add_all(candidate.stay.placements, varyings[candidate.owner].blend) {
+      kept[candidate.owner] = candidate.stay
+    }
+  }
+
+  kept
+}
+
+// The number of slots up to the last one that a kept value uses.
+pub fn end_of(kept: Kept) -> Size { kept.map((_, stay) => stay.end_slot()).max() else 0 }
+
+pub fn Stay.end_slot(self) -> Size {
+  @placements.map(each => each.end_slot()).max() else panic("a value has a piece")
+}
+
+// They go in order of name. But an array that has grown into another's place mustn't push that out,
+// so those come last. Arrays grow toward later slots, so the ones that start there are settled
+// first.
+fn in_turn(take candidates: List<Candidate>, earlier: Earlier) -> List<Candidate> {
+  candidates.sort_by(each => each.name[..])
+  if earlier.places.all(place => place.stride is none) { return candidates }
+
+  var shown = Lanes.new()
+  for candidate in candidates {
+    place = earlier.places[candidate.stay.place]
+    for cell in place.cells { shown.add(Area.of_cell(cell), place.blend) }
+  }
+
+  var settled = List<Candidate>(), grown = List<Candidate>()
+  for candidate in take candidates {
+    blend = earlier.places[candidate.stay.place].blend
+    was_indexed = earlier.places[candidate.stay.place].stride is not none
+    if was_indexed
+        and candidate.stay.placements.any(
+          each => shown.blocks(Area.of_later_elements(each), blend)
+        ) {
+      grown.push(candidate)
+    } else {
+      settled.push(candidate)
+    }
+  }
+
+  grown.sort_by(each => -earlier.places[each.stay.place].cells[0].slot)
+  settled.append(grown)
+  settled
+}
+
+// Some parts of the slots `start..end`.
+data Area { start: Int, end: Int, parts: Span }
+
+fn Area.of_cell(cell: Cell) -> Area {
+  Area { start: cell.slot, end: cell.slot + 1, parts: Span { start: cell.part, size: 1 } }
+}
+
+fn Area.of_piece(placement: Placement) -> Area {
+  parts = Span { start: placement.part, size: placement.piece.rows.size }
+  Area { start: placement.slot, end: placement.end_slot(), parts }
+}
+
+fn Area.of_later_elements(placement: Placement) -> Area {
+  Area { ..Area.of_piece(placement), start: placement.slot + placement.piece.columns.size }
+}
+
+// For each blending mode and part, the start and end of each run of slots that's taken. It holds
+// runs and not slots, because nothing has been compared with the size of the grid yet.
+type Lanes { runs: List<SortedMap<Int, Int>> }
+
+fn Lanes.new() -> Lanes {
+  Lanes { runs: List.filled_by(Blend.all.size * parts_per_slot, _ => SortedMap<Int, Int>.new()) }
+}
+
+fn lane(blend: Blend, part: Int) -> Int { Int(blend) * parts_per_slot + part }
+
+// Whether any of these parts is taken, or any of their slots has another blending mode.
+fn Lanes.blocks(self, area: Area, blend: Blend) -> Bool {
+  if area.start == area.end { return false }
+  for other in Blend.all {
+    for part in 0..parts_per_slot {
+      if other == blend and not area.parts.has(part) { continue }
+      var before_end = @runs[lane(other, part)].iter().less_than(area.end).descending()
+      if before_end.next() is some(run) and run.value > area.start { return true }
+    }
+  }
+
+  false
+}
+
+fn Lanes.add(edit self, area: Area, blend: Blend) {
+  for part in area.parts.start..area.parts.end() {
+    _ = @runs[lane(blend, part)].put(area.start, area.end)
+  }
+}
+
+// Adds all of a value's pieces, or none if there's no room. One piece may be in another's way.
+fn Lanes.add_all(edit self, placements: [Placement], blend: Blend) -> Bool {
+  for at, placement in placements {
+    if @blocks(Area.of_piece(placement), blend) {
+      for added in placements[..at] {
+        for part in added.part..added.end_part() { _ = @runs[lane(blend, part)].remove(added.slot) }
+      }
+
+      return false
+    }
+
+    @add(Area.of_piece(placement), blend)
+  }
+
+  true
+}

@@ -2,9 +2,10 @@
 // a rectangle that's some parts wide and some slots high.
 part proofs/blocks
 
-import ./value { Width, parts_per_slot }
+import ./value { Blend, Width, parts_per_slot }
 
-pub data Shape { width: Width, height: Size }
+// Blocks can only stand in for each other if they're blended alike, so that's part of their shape.
+pub data Shape { width: Width, height: Size, blend: Blend = :smooth }
 
 // A number of blocks or slots before it's compared with the grid, when it can be more than a Size.
 pub type Total = Int where it >= 0

@@ -27,7 +27,8 @@ pub fn Shortage.is_certain(self, limits: Limits) -> Bool { least_slots(@needs) >
 
 // The shape of the smallest pieces that a varying may be cut into.
 pub fn finest_shape(varying: Varying) -> Shape {
-  if varying.may_split { first_piece(varying).atom_shape() } else { first_piece(varying).shape() }
+  item = first_item(varying, 0)
+  if varying.may_split { item.atom_shape() } else { item.shape() }
 }
 
 pub fn pack(varyings: [Varying], limits: Limits) -> Packing {
@@ -88,7 +89,7 @@ fn finest_blocks(varyings: [Varying], members: [Size]) -> Blocks {
   var blocks = Blocks.new()
   for index in members {
     varying = varyings[index]
-    split.add_finest(edit blocks, first_piece(varying), varying.may_split, piece_count(varying))
+    split.add_finest(edit blocks, first_item(varying, index), piece_count(varying))
   }
 
   blocks
@@ -99,16 +100,19 @@ fn piece_count(varying: Varying) -> Size {
   if varying.is_indexed { 1 } else { varying.value_type.elements() }
 }
 
-fn first_piece(varying: Varying) -> Piece {
-  whole = Piece.whole(varying.value_type)
-  if varying.is_indexed { whole } else { Piece { ..whole, elements: Span { start: 0, size: 1 } } }
+fn first_item(varying: Varying, owner: Size) -> Item {
+  var piece = Piece.whole(varying.value_type)
+  if not varying.is_indexed { piece.elements.size = 1 }
+  Item { owner, piece, blend: varying.blend, may_split: varying.may_split }
 }
 
 fn whole_items(varying: Varying, owner: Size) -> List<Item> {
-  first = first_piece(varying)
+  first = first_item(varying, owner)
   List.filled_by(piece_count(varying), start => {
-    piece = Piece { ..first, elements: Span { ..first.elements, start } }
-    Item { owner, piece, may_split: varying.may_split }
+    Item {
+      ..first,
+      piece: Piece { ..first.piece, elements: Span { ..first.piece.elements, start } },
+    }
   })
 }
 
@@ -118,7 +122,7 @@ fn place(plan: Plan, first_slot: Size, edit placements: List<List<Placement>>) {
   last_first = plan.arrangement.spots.sorted_by(spot => (-spot.slot, -spot.part))
   var free = last_first.group_by(spot => spot.shape)
   for item in plan.items.sorted_by(item => (item.owner, item.piece.first())) {
-    spot = free[item.piece.shape()].pop() else panic("an arrangement has a spot for each block")
+    spot = free[item.shape()].pop() else panic("an arrangement has a spot for each block")
     placement = Placement { piece: item.piece, slot: first_slot + spot.slot, part: spot.part }
     placements[item.owner].push(placement)
   }

@@ -56,7 +56,7 @@ test "counting is exact for more of the longest arrays than memory could hold" {
   var blocks = Blocks.new()
   for _ in 0..batches {
     count = per_batch * piece_count(varying)
-    split.add_finest(edit blocks, first_piece(varying), varying.may_split, count)
+    split.add_finest(edit blocks, first_item(varying, 0), count)
   }
 
   need = Need { blend: :smooth, members: [], bound: blocks.lower_bound() }

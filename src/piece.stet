@@ -1,6 +1,6 @@
 // The pieces that values are cut into, and where each number of a placed piece lies.
 import ./blocks { Shape }
-import ./value { Length, ValueType, Width, max_length }
+import ./value { Blend, Length, ValueType, Width, max_length }
 
 pub type Index = Int where 0 <= it < max_length
 
@@ -51,11 +51,15 @@ pub fn Piece.is_within(self, other: Piece) -> Bool {
 
 pub fn Piece.height(self) -> Int { @elements.size * @columns.size }
 
-pub fn Piece.shape(self) -> Shape { Shape { width: Width(@rows.size), height: @height() } }
+pub fn Piece.shape(self, blend: Blend) -> Shape {
+  Shape { width: Width(@rows.size), height: @height(), blend }
+}
 
 // An atom is one column and one row of a piece. It has all of the piece's elements, so splitting an
 // indexed array doesn't upset its spacing.
-pub fn Piece.atom_shape(self) -> Shape { Shape { width: 1, height: @elements.size } }
+pub fn Piece.atom_shape(self, blend: Blend) -> Shape {
+  Shape { width: 1, height: @elements.size, blend }
+}
 
 pub fn Piece.atom_count(self) -> Int { @columns.size * @rows.size }
 

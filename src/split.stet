@@ -3,12 +3,13 @@
 // Whatever fits with some values split also fits when they're cut into atoms: pieces with just one
 // column and one row. So the atoms decide how few slots will do, and then as many as possible are
 // joined again.
-import ./blocks { Arrangement, Blocks, Bound }
+import ./blocks { Arrangement, Blocks, Bound, Shape }
 import ./piece { Piece }
 import ./strip
+import ./value { Blend }
 
 // A piece, and the index of the varying that it's from.
-pub data Item { owner: Size, piece: Piece, may_split: Bool }
+pub data Item { owner: Size, piece: Piece, blend: Blend, may_split: Bool }
 
 // The arrangement has a spot for each item. No way of splitting them beats the bound.
 pub data Plan { items: List<Item>, arrangement: Arrangement, bound: Bound }
@@ -16,8 +17,8 @@ pub data Plan { items: List<Item>, arrangement: Arrangement, bound: Bound }
 pub fn plan(take items: List<Item>, steps: Size) -> Plan {
   var whole = Blocks.new(), finest = Blocks.new()
   for item in items {
-    whole.add(item.piece.shape(), 1)
-    add_finest(edit finest, item.piece, item.may_split, 1)
+    whole.add(item.shape(), 1)
+    add_finest(edit finest, item, 1)
   }
 
   unsplit = shortest(whole, steps)
@@ -39,12 +40,12 @@ pub fn plan(take items: List<Item>, steps: Size) -> Plan {
   Plan { items, arrangement: unsplit.arrangement, bound }
 }
 
-// Adds the smallest blocks that `count` such pieces may be cut into.
-pub fn add_finest(edit blocks: Blocks, piece: Piece, may_split: Bool, count: Size) {
-  if may_split {
-    blocks.add(piece.atom_shape(), count * piece.atom_count())
+// Adds the smallest blocks that `count` such items may be cut into.
+pub fn add_finest(edit blocks: Blocks, item: Item, count: Size) {
+  if item.may_split {
+    blocks.add(item.atom_shape(), count * item.piece.atom_count())
   } else {
-    blocks.add(piece.shape(), count)
+    blocks.add(item.shape(), count)
   }
 }
 
@@ -53,10 +54,14 @@ fn shortest(blocks: Blocks, steps: Size) -> strip.Best {
   strip.shortest(blocks, edit left)
 }
 
+pub fn Item.shape(self) -> Shape { @piece.shape(@blend) }
+
+pub fn Item.atom_shape(self) -> Shape { @piece.atom_shape(@blend) }
+
 fn Item.is_divisible(self) -> Bool { @may_split and @piece.atom_count() > 1 }
 
 fn Item.is_like(self, other: Item) -> Bool {
-  @piece.shape() == other.piece.shape() and @piece.atom_shape() == other.piece.atom_shape()
+  @shape() == other.shape() and @atom_shape() == other.atom_shape()
 }
 
 // The arrangement always holds just these blocks, and never grows.
@@ -66,9 +71,8 @@ type Joiner { blocks: Blocks, arrangement: Arrangement, steps: Size }
 // in. Large items are joined first, and a matrix that can't be whole may still keep whole columns.
 fn Joiner.join_all(edit self, items: [Item]) -> List<Item> {
   var done = items.filter(item => not item.is_divisible()), smaller = List<Item>()
-  divisible =
-    items.filter(item => item.is_divisible()).sorted_by(item => -item.piece.shape().area())
-  for _, tied in divisible.group_by(item => item.piece.shape().area()) {
+  divisible = items.filter(item => item.is_divisible()).sorted_by(item => -item.shape().area())
+  for _, tied in divisible.group_by(item => item.shape().area()) {
     left_over = @join_in_order(tied, edit done)
     for item in left_over.sorted_by(item => (item.owner, item.piece.first())) {
       for piece in item.piece.divide() { smaller.push(Item { ..item, piece }) }
@@ -109,8 +113,8 @@ fn Joiner.join_most(edit self, items: [Item]) -> Size {
 fn Joiner.join(edit self, items: [Item]) -> Bool {
   var joined = copy @blocks
   for item in items {
-    joined.remove(item.piece.atom_shape(), item.piece.atom_count())
-    joined.add(item.piece.shape(), 1)
+    joined.remove(item.atom_shape(), item.piece.atom_count())
+    joined.add(item.shape(), 1)
   }
 
   :found(arrangement) = strip.fit(joined, @arrangement.slots, edit @steps) else return false

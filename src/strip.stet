@@ -3,8 +3,6 @@ import ./blocks { Arrangement, Blocks, Bound, Shape, Spot }
 import ./skyline
 import ./value { parts_per_slot }
 
-const single = Shape { width: 1, height: 1 }
-
 // The arrangement is known to be the shortest if it meets the bound.
 pub data Best { arrangement: Arrangement, bound: Bound }
 
@@ -37,14 +35,16 @@ pub fn fit(blocks: Blocks, slots: Size, edit steps: Size) -> Outcome {
 
   // Two kinds of block need no search. Nothing can lie beside one that fills its slots, so those go
   // first. Single parts fit in any gap, so they go last.
-  var spots = List<Spot>(), awkward = Blocks.new(), filled = 0
+  var spots = List<Spot>(), awkward = Blocks.new(), filled = 0, single: Shape? = none
   for shape, count in blocks.counts {
     if shape.width == parts_per_slot {
       for _ in 0..count {
         spots.push(Spot { shape, slot: filled, part: 0 })
         filled += shape.height
       }
-    } else if shape != single {
+    } else if shape.area() == 1 {
+      single = shape
+    } else {
       awkward.add(shape, count)
     }
   }
@@ -60,12 +60,12 @@ pub fn fit(blocks: Blocks, slots: Size, edit steps: Size) -> Outcome {
     :gave_up => return :gave_up
   }
 
-  add_singles(edit spots, blocks.counts.get(single) else 0)
+  if single is some(shape) { add_singles(edit spots, shape, blocks.counts[shape]) }
   :found(Arrangement { slots: slots_used(spots), spots })
 }
 
 // Puts single parts in the first gaps, and then in new slots.
-fn add_singles(edit spots: List<Spot>, count: Size) {
+fn add_singles(edit spots: List<Spot>, single: Shape, count: Size) {
   // Each slot has a bit for each part that's taken.
   var taken = List.filled(slots_used(spots) + count.ceil_div(parts_per_slot), u8(0))
   for spot in spots {

@@ -1,5 +1,8 @@
-// Arranges the blocks of one blending mode in as few slots as the search can find.
+// Arranges blocks in as few slots as the search can find. With no floor, they have to be of one
+// blending mode. With one, they may be of any, and they go around its kept values.
 import ./blocks { Arrangement, Blocks, Bound, Shape, Spot }
+import ./floor { Floor }
+import ./gaps
 import ./skyline
 import ./value { parts_per_slot }
 
@@ -8,15 +11,21 @@ pub data Best { arrangement: Arrangement, bound: Bound }
 
 pub type Outcome = found(Arrangement) | impossible | gave_up
 
-pub fn shortest(blocks: Blocks, edit steps: Size) -> Best {
-  :found(first) = fit(blocks, blocks.stacked_height(), edit steps)
+pub fn lower_bound(blocks: Blocks, floor: Floor?) -> Bound {
+  kept = floor else return blocks.lower_bound()
+  Bound { slots: gaps.lower_bound(kept, blocks), reason: :tried }
+}
+
+pub fn shortest(blocks: Blocks, edit steps: Size, floor: Floor? = none) -> Best {
+  plenty = (floor?.slots.size else 0) + blocks.stacked_height()
+  :found(first) = fit(blocks, plenty, edit steps, floor)
     else panic("blocks always fit when there's room to stack them")
-  var best = Best { arrangement: first, bound: blocks.lower_bound() }
+  var best = Best { arrangement: first, bound: lower_bound(blocks, floor) }
 
   var low = best.bound.slots
   while low < best.arrangement.slots {
     slots = (low + best.arrangement.slots - 1) / 2
-    match fit(blocks, slots, edit steps) {
+    match fit(blocks, slots, edit steps, floor) {
       :found(arrangement) => best.arrangement = arrangement
       :impossible => {
         low = slots + 1
@@ -30,7 +39,19 @@ pub fn shortest(blocks: Blocks, edit steps: Size) -> Best {
 }
 
 // Uses at most half of the steps that are left, so that a hard question doesn't starve later ones.
-pub fn fit(blocks: Blocks, slots: Size, edit steps: Size) -> Outcome {
+pub fn fit(blocks: Blocks, slots: Size, edit steps: Size, floor: Floor? = none) -> Outcome {
+  var allowance: Size = steps.ceil_div(2)
+  steps -= allowance
+  outcome = match floor {
+    some(kept) => gaps.arrange(kept, blocks, slots, edit allowance)
+    none => arrange(blocks, slots, edit allowance)
+  }
+
+  steps += allowance
+  outcome
+}
+
+fn arrange(blocks: Blocks, slots: Size, edit steps: Size) -> Outcome {
   if blocks.lower_bound().slots > slots { return :impossible }
 
   // Two kinds of block need no search. Nothing can lie beside one that fills its slots, so those go
@@ -49,12 +70,7 @@ pub fn fit(blocks: Blocks, slots: Size, edit steps: Size) -> Outcome {
     }
   }
 
-  var allowance: Size = steps.ceil_div(2)
-  steps -= allowance
-  outcome = skyline.arrange(awkward, slots - filled, edit allowance)
-  steps += allowance
-
-  match outcome {
+  match skyline.arrange(awkward, slots - filled, edit steps) {
     :found(found) => for spot in found { spots.push(Spot { ..spot, slot: filled + spot.slot }) }
     :impossible => return :impossible
     :gave_up => return :gave_up

@@ -1,6 +1,7 @@
 // Explains why values weren't packed, and what would help.
 import unicode
 import ./align { widened }
+import ./earlier { Earlier }
 import ./link { Varying }
 import ./pack { Limits, Need, Shortage }
 import ./pipeline { Stage }
@@ -126,7 +127,9 @@ fn without_needless(varyings: [Varying], enough: [Int], limits: Limits) -> List<
     if steps < limits.slots { break }
     steps -= limits.slots
     trial[index].may_split = false
-    if not pack.finds_room(trial, limits.slots, edit steps) { trial[index].may_split = true }
+    if pack.find_room(trial, limits.slots, Earlier {}, edit steps) != :enough {
+      trial[index].may_split = true
+    }
   }
 
   enough.filter(index => trial[index].may_split)

@@ -16,6 +16,8 @@ pub type Kept = Map<Size, Stay>
 data Candidate { name: Text, owner: Size, stay: Stay }
 
 pub fn choose(varyings: [Varying], earlier: Earlier) -> Kept {
+  if earlier.places.is_empty() { return Kept() }
+
   var candidates = List<Candidate>()
   for owner, varying in varyings {
     for name in varying.names {

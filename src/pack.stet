@@ -1,6 +1,10 @@
 // Packs varyings into slots. Blending modes can't share a slot, so each mode is packed by itself,
-// into a run of slots of its own.
-import ./blocks { Blocks, Bound, Shape, Total }
+// into a run of slots of its own. But if any value is kept, the others are packed together, around
+// it.
+import ./blocks { Blocks, Bound, Shape, Spot, Total }
+import ./earlier { Earlier }
+import ./floor { Floor }
+import ./keep { Kept }
 import ./layout { Layout }
 import ./link { Varying }
 import ./piece { Piece, Placement, Span }
@@ -11,19 +15,24 @@ import ./value { Blend }
 // `steps` is how many moves each search may take back.
 pub data Limits { slots: Size, steps: Size }
 
-// No layout has fewer slots than `least`.
-pub data Packing { layout: Layout, least: Size }
+// No layout with the kept places has fewer slots than `least`.
+pub data Packing { layout: Layout, least: Size, kept: Kept }
 
 // What one blending mode needs. `members` are indexes of varyings.
 pub data Need { blend: Blend, members: List<Size>, bound: Bound }
 
 // `found` is the fewest slots that the search reached, or none if the bounds alone were too high.
-pub data Shortage { needs: List<Need>, found: Size? }
+// `needs` take no account of where the kept values lie, and `around_kept` is a bound that does.
+pub data Shortage { needs: List<Need>, found: Size?, kept: Kept, around_kept: Size }
+
+pub type Room = enough | too_little | unknown
 
 pub fn least_slots(needs: [Need]) -> Total { needs.sum(need => need.bound.slots) }
 
+pub fn Shortage.least(self) -> Total { max(least_slots(@needs), @around_kept) }
+
 // If it isn't certain, a longer search might find a packing.
-pub fn Shortage.is_certain(self, limits: Limits) -> Bool { least_slots(@needs) > limits.slots }
+pub fn Shortage.is_certain(self, limits: Limits) -> Bool { @least() > limits.slots }
 
 // The shape of the smallest pieces that a varying may be cut into.
 pub fn finest_shape(varying: Varying) -> Shape {
@@ -31,41 +40,90 @@ pub fn finest_shape(varying: Varying) -> Shape {
   if varying.may_split { item.atom_shape() } else { item.shape() }
 }
 
-pub fn pack(varyings: [Varying], limits: Limits) -> Packing {
+pub fn pack(varyings: [Varying], limits: Limits, earlier: Earlier = Earlier {}) -> Packing {
   claim if succeeds {
     result.layout.varyings == varyings and result.layout.slots <= limits.slots
   }
 
   // This only counts blocks, so a huge array is turned away before its elements are listed.
   var needs = estimate_needs(varyings)
-  if least_slots(needs) > limits.slots { fail Shortage { needs, found: none } }
-
-  var placements = List.filled(varyings.size, List<Placement>()), slots: Size = 0
-  for edit need in needs {
-    items = need.members.flat_map(owner => whole_items(varyings[owner], owner))
-    plan = split.plan(items, limits.steps)
-    place(plan, slots, edit placements)
-    need.bound = plan.bound
-    slots += plan.arrangement.slots
+  kept = keep.choose(varyings, earlier)
+  var around_kept = keep.end_of(kept)
+  if max(least_slots(needs), around_kept) > limits.slots {
+    fail Shortage { needs, found: none, kept, around_kept }
   }
 
-  if slots > limits.slots { fail Shortage { needs, found: slots } }
+  var placements = List.filled(varyings.size, List<Placement>()), slots: Size = 0
+  if kept.is_empty() {
+    for edit need in needs {
+      items = need.members.flat_map(owner => whole_items(varyings[owner], owner))
+      plan = split.plan(items, limits.steps)
+      place(plan, slots, edit placements)
+      need.bound = plan.bound
+      slots += plan.arrangement.slots
+    }
+  } else {
+    for owner, stay in kept {
+      placements[owner] = kept_pieces(varyings[owner], stay.placements)
+    }
+
+    items = not_kept(varyings, kept).flat_map(owner => whole_items(varyings[owner], owner))
+    plan = split.plan(items, limits.steps, floor_of(varyings, kept))
+    place(plan, 0, edit placements)
+    (slots, around_kept) = (plan.arrangement.slots, plan.bound.slots)
+  }
+
+  if slots > limits.slots { fail Shortage { needs, found: slots, kept, around_kept } }
   checked = Layout.checked(copy varyings, placements, slots) else panic("the packing broke a rule")
-  Packing { layout: checked, least: least_slots(needs) }
+  Packing { layout: checked, least: max(least_slots(needs), around_kept), kept }
 }
 
 // Whether a search finds room for the varyings. It's quicker than packing them, since it doesn't
 // decide which to split or where they go.
-pub fn finds_room(varyings: [Varying], slots: Size, edit steps: Size) -> Bool {
+pub fn find_room(varyings: [Varying], slots: Size, earlier: Earlier, edit steps: Size) -> Room {
   needs = estimate_needs(varyings)
-  if least_slots(needs) > slots { return false }
+  if least_slots(needs) > slots { return :too_little }
 
-  var used = 0
-  for need in needs {
-    used += strip.shortest(finest_blocks(varyings, need.members), edit steps).arrangement.slots
+  kept = keep.choose(varyings, earlier)
+  if keep.end_of(kept) > slots { return :too_little }
+  if not kept.is_empty() {
+    blocks = finest_blocks(varyings, not_kept(varyings, kept))
+    return match strip.fit(blocks, slots, edit steps, floor_of(varyings, kept)) {
+      :found(_) => :enough
+      :impossible => :too_little
+      :gave_up => :unknown
+    }
   }
 
-  used <= slots
+  var used = 0, least = 0
+  for need in needs {
+    best = strip.shortest(finest_blocks(varyings, need.members), edit steps)
+    used += best.arrangement.slots
+    least += best.bound.slots
+  }
+
+  if used <= slots { :enough } else if least > slots { :too_little } else { :unknown }
+}
+
+fn not_kept(varyings: [Varying], kept: Kept) -> List<Size> {
+  List.filled_by(varyings.size, owner => Size(owner)).filter(owner => not kept.has(owner))
+}
+
+fn floor_of(varyings: [Varying], kept: Kept) -> Floor {
+  var spots = List<Spot>()
+  for owner, stay in kept {
+    for Placement { piece, slot, part } in stay.placements {
+      spots.push(Spot { shape: piece.shape(varyings[owner].blend), slot, part })
+    }
+  }
+
+  Floor.new(spots)
+}
+
+// An array that's no longer indexed has a line for each element, so it needs a piece for each.
+fn kept_pieces(varying: Varying, placements: [Placement]) -> List<Placement> {
+  if varying.is_indexed { return copy placements }
+  placements.flat_map(each => each.by_element()).sorted_by(each => each.piece.first())
 }
 
 fn estimate_needs(varyings: [Varying]) -> List<Need> {

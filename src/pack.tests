@@ -1,4 +1,4 @@
-import ./helpers { varyings_of }
+import ./helpers { earlier_of, varyings_of }
 
 fn packed(outputs: Str, slots: Size = 16, steps: Size = 100_000) -> Packing {
   pack(varyings_of(outputs), Limits { slots, steps })
@@ -107,4 +107,57 @@ test "an indexed array is split lengthwise" {
   expect slots_for(outputs) == 3
   expect packed(outputs).layout.placements[0].map(each => each.piece.elements.size) == [3, 3]
   expect slots_for("a float[8] indexed split") == 8
+}
+
+fn packed_around(lines: Str, outputs: Str, slots: Size = 16) -> Packing {
+  pack(varyings_of(outputs), Limits { slots, steps: 100_000 }, earlier_of(lines))
+}
+
+// The slot and part of each piece, for each value.
+fn corners(lines: Str, outputs: Str) -> List<List<(Int, Int)>> {
+  packing = packed_around(lines, outputs)
+  expect packing.least == packing.layout.slots
+  packing.layout.placements.map(pieces => pieces.map(each => (Int(each.slot), Int(each.part))))
+}
+
+test "other values take free parts of their own blending mode, or empty slots" {
+  expect corners("a slot[1].xyz", "a vec3; b float; c int") == [[(1, 0)], [(1, 3)], [(0, 0)]]
+  expect corners("a slot[0].x flat; c slot[2].x flat", "a int; b float; c int")
+    == [[(0, 0)], [(1, 0)], [(2, 0)]]
+}
+
+test "slots are counted up to the last one in use" {
+  expect packed_around("a slot[9].x", "a float").layout.slots == 10
+  expect packed_around("a slot[9].x", "a float", slots: 9) fails Shortage { found: none, .. }
+}
+
+test "another value is only split if that saves a slot" {
+  lines = "a slot[0].xyz; b slot[1].xyz"
+  expect corners(lines, "a vec3; b vec3; c vec2 split")[2] == [(0, 3), (1, 3)]
+  expect corners(lines, "a vec3; b vec3; c vec2 split; d vec2")[2].size == 1
+  expect corners("a slot[0].xyz; b slot[2].xyz", "a vec3; b vec3; c vec2 split")[2] == [(1, 0)]
+}
+
+test "a kept value never moves to make room" {
+  expect packed_around(
+    "a slot[0].y; b slot[1].z",
+    "a float; b float; c vec3",
+    slots: 2,
+  ) fails Shortage { found: some(3), around_kept: 3, .. }
+}
+
+test "an array that's no longer indexed stays, with a piece for each element" {
+  lines = "a[i][0] slot[1+2*i].zw; a[i][1] slot[2+2*i].zw"
+  expect corners(lines, "a mat2[3]") == [[(1, 2), (3, 2), (5, 2)]]
+  expect corners("a[i].x slot[0+i].w; a[i].y slot[0+i].x", "a vec2[2] split")
+    == [[(0, 3), (0, 0), (1, 3), (1, 0)]]
+}
+
+test "a kept value far past the grid is a shortage, and takes no memory" {
+  (lines, outputs) =
+    each(("a slot[2147483646].x", "a float"), ("a[i] slot[0+i].x", "a float[2147483647]"))
+  expect packed_around(lines, outputs, slots: 1 << 30) fails Shortage {
+    around_kept: 2_147_483_647,
+    ..,
+  }
 }

@@ -82,6 +82,14 @@ pub fn Placement.cell_of(self, component: Component) -> Cell {
   Cell { slot: @slot + element * @piece.columns.size + column, part: @part + row }
 }
 
+pub fn Placement.by_element(self) -> List<Placement> {
+  List.filled_by(@piece.elements.size, i => Placement {
+    piece: Piece { ..@piece, elements: Span { start: @piece.elements.start + i, size: 1 } },
+    slot: @slot + i * @piece.columns.size,
+    part: @part,
+  })
+}
+
 pub fn Placement.end_slot(self) -> Int { @slot + @piece.height() }
 
 pub fn Placement.end_part(self) -> Int { @part + @piece.rows.size }

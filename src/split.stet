@@ -4,6 +4,7 @@
 // column and one row. So the atoms decide how few slots will do, and then as many as possible are
 // joined again.
 import ./blocks { Arrangement, Blocks, Bound, Shape }
+import ./floor { Floor }
 import ./piece { Piece }
 import ./strip
 import ./value { Blend }
@@ -14,24 +15,25 @@ pub data Item { owner: Size, piece: Piece, blend: Blend, may_split: Bool }
 // The arrangement has a spot for each item. No way of splitting them beats the bound.
 pub data Plan { items: List<Item>, arrangement: Arrangement, bound: Bound }
 
-pub fn plan(take items: List<Item>, steps: Size) -> Plan {
+// With no floor, the items have to be of one blending mode.
+pub fn plan(take items: List<Item>, steps: Size, floor: Floor? = none) -> Plan {
   var whole = Blocks.new(), finest = Blocks.new()
   for item in items {
     whole.add(item.shape(), 1)
     add_finest(edit finest, item, 1)
   }
 
-  unsplit = shortest(whole, steps)
+  unsplit = shortest(whole, steps, floor)
   if not items.any(item => item.is_divisible()) {
     return Plan { items, arrangement: unsplit.arrangement, bound: unsplit.bound }
   }
 
-  var bound = finest.lower_bound()
+  var bound = strip.lower_bound(finest, floor)
   if bound.slots < unsplit.arrangement.slots {
-    atoms = shortest(finest, steps)
+    atoms = shortest(finest, steps, floor)
     bound = atoms.bound
     if atoms.arrangement.slots < unsplit.arrangement.slots {
-      var joiner = Joiner { blocks: finest, arrangement: atoms.arrangement, steps }
+      var joiner = Joiner { blocks: finest, arrangement: atoms.arrangement, steps, floor }
       joined = joiner.join_all(items)
       return Plan { items: joined, arrangement: joiner.arrangement, bound }
     }
@@ -49,9 +51,9 @@ pub fn add_finest(edit blocks: Blocks, item: Item, count: Size) {
   }
 }
 
-fn shortest(blocks: Blocks, steps: Size) -> strip.Best {
+fn shortest(blocks: Blocks, steps: Size, floor: Floor?) -> strip.Best {
   var left = steps
-  strip.shortest(blocks, edit left)
+  strip.shortest(blocks, edit left, floor)
 }
 
 pub fn Item.shape(self) -> Shape { @piece.shape(@blend) }
@@ -65,7 +67,7 @@ fn Item.is_like(self, other: Item) -> Bool {
 }
 
 // The arrangement always holds just these blocks, and never grows.
-type Joiner { blocks: Blocks, arrangement: Arrangement, steps: Size }
+type Joiner { blocks: Blocks, arrangement: Arrangement, steps: Size, floor: Floor? }
 
 // Takes items whose divisible ones are arranged as atoms, and returns the pieces that they end up
 // in. Large items are joined first, and a matrix that can't be whole may still keep whole columns.
@@ -117,7 +119,7 @@ fn Joiner.join(edit self, items: [Item]) -> Bool {
     joined.add(item.shape(), 1)
   }
 
-  :found(arrangement) = strip.fit(joined, @arrangement.slots, edit @steps) else return false
+  :found(arrangement) = strip.fit(joined, @arrangement.slots, edit @steps, @floor) else return false
   @blocks = joined
   @arrangement = arrangement
   true

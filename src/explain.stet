@@ -2,8 +2,9 @@
 import unicode
 import ./align { widened }
 import ./earlier { Earlier }
+import ./keep { Kept }
 import ./link { Varying }
-import ./pack { Limits, Need, Shortage }
+import ./pack { Limits, Need, Packing, Shortage }
 import ./pipeline { Stage }
 import ./value { parts_per_slot }
 
@@ -12,6 +13,7 @@ pub fn explain(
   varyings: [Varying],
   consumers: [Stage],
   limits: Limits,
+  earlier: Earlier = Earlier {},
 ) -> Text {
   var readers = Map<Text, List<Text>>()
   for consumer in consumers {
@@ -24,18 +26,27 @@ pub fn explain(
     text.add("\n\n{need.blend.word} needs at least {slots(need.bound.slots)}, ")
     text.add("because {reason(need, members)}:")
 
-    largest_first = members.sorted_by(varying => -varying.value_type.part_count())
-    text.add(list_values(largest_first, readers))
+    largest_first = need.members.sorted_by(index => -varyings[index].value_type.part_count())
+    text.add(list_values(largest_first, varyings, shortage.kept, readers))
   }
 
   text.add("\n")
   if shortage.needs.size > 1 { text.add("\nDifferent blending modes can't share a slot.") }
-  text.add("\n{advice(shortage, varyings, limits)}")
+  if shortage.around_kept > pack.least_slots(shortage.needs) {
+    text.add("\nWith the kept places they need at least {slots(shortage.around_kept)}, ")
+    text.add("because {kept_reason(shortage, varyings)}.")
+  }
+
+  text.add("\n{advice(shortage, varyings, limits, earlier)}")
+  if not shortage.kept.is_empty() and fits(varyings, limits, Earlier {}) {
+    text.add("\nThey would fit without --keep.")
+  }
+
   text
 }
 
 fn headline(shortage: Shortage, limits: Limits) -> Text {
-  least = pack.least_slots(shortage.needs)
+  least = shortage.least()
   if not shortage.is_certain(limits) and shortage.found is some(found) {
     return "the search ran out of steps. It reached {slots(found)}, and the limit is {limits.slots.with_commas()}."
   }
@@ -62,16 +73,35 @@ fn reason(need: Need, members: [Varying]) -> Text {
       "{tallest.name()} spans {slots(height)} in a row{others}"
     }
     :wide => "too few of its wide values can lie side by side"
-    :tried => "the search ruled out every arrangement in {slots(need.bound.slots - 1)}"
+    :tried => ruled_out(need.bound.slots)
   }
 }
 
-fn list_values(varyings: [Varying], readers: Map<Text, List<Text>>) -> Text {
-  names = varyings.map(varying => varying.names.join(" = "))
+fn kept_reason(shortage: Shortage, varyings: [Varying]) -> Text {
+  for owner, stay in shortage.kept {
+    if stay.end_slot() == shortage.around_kept {
+      return "{varyings[owner].name()} reaches slot[{stay.end_slot() - 1}]"
+    }
+  }
+
+  ruled_out(shortage.around_kept)
+}
+
+fn ruled_out(least: Int) -> Text {
+  "the search ruled out every arrangement in {slots(least - 1)}"
+}
+
+fn list_values(
+  indexes: [Size],
+  varyings: [Varying],
+  kept: Kept,
+  readers: Map<Text, List<Text>>,
+) -> Text {
+  names = indexes.map(index => varyings[index].names.join(" = "))
   var width: Size = 0, text = ""
   for name in names { width = widened(width, name) }
 
-  rows = varyings.map(varying => describe(varying, readers))
+  rows = indexes.map(index => describe(varyings[index], kept.has(index), readers))
   for at, line in unicode.format_table(rows, [:left, :right]).lines() {
     text.add("\n  {names[at].pad_end(width)}  {line}")
   }
@@ -79,32 +109,32 @@ fn list_values(varyings: [Varying], readers: Map<Text, List<Text>>) -> Text {
   text
 }
 
-fn describe(varying: Varying, readers: Map<Text, List<Text>>) -> List<Text> {
+fn describe(varying: Varying, is_kept: Bool, readers: Map<Text, List<Text>>) -> List<Text> {
   var declared = varying.value_type.spelling()
   if varying.is_indexed { declared.add(" indexed") }
   if varying.may_split { declared.add(" split") }
+  if is_kept { declared.add(" kept") }
 
   stages = Set.of(varying.names.flat_map(name => readers[name])).keys().sorted()
   size = parts(varying.value_type.part_count())
   [declared, size, "read by {stages.join(", ")}"]
 }
 
-fn advice(shortage: Shortage, varyings: [Varying], limits: Limits) -> Text {
+fn advice(shortage: Shortage, varyings: [Varying], limits: Limits, earlier: Earlier) -> Text {
   if not shortage.is_certain(limits) { return "They may still fit. Try a larger --steps." }
 
-  all = List.filled_by(varyings.size, index => index)
-  packing = pack.pack(permitting(varyings, all), limits) catch freest {
-    if freest.is_certain(limits) { return "Splitting more values wouldn't be enough." }
+  (permitted, packing) = permit_enough(varyings, limits, earlier) catch no_room {
+    if no_room.is_certain { return "Splitting more values wouldn't be enough." }
     return "The search ran out of steps before it could tell whether more splitting would help."
   }
 
   // Each list of values that's suggested has been tried, so following the advice always works.
-  candidates = all.filter(index => packing.layout.is_split(index) and not varyings[index].may_split)
-  var enough = all.filter(index => not varyings[index].may_split)
+  candidates = permitted.filter(index => packing.layout.is_split(index))
+  var enough = permitted
   var low = 1, high = candidates.size + 1
   while low < high {
     middle = (low + high) / 2
-    if fits(permitting(varyings, candidates[..middle]), limits) {
+    if fits(permitting(varyings, candidates[..middle]), limits, earlier) {
       enough = copy candidates[..middle]
       high = middle
     } else {
@@ -112,23 +142,83 @@ fn advice(shortage: Shortage, varyings: [Varying], limits: Limits) -> Text {
     }
   }
 
-  needed = without_needless(varyings, enough, limits)
-  if needed.size < enough.size and fits(permitting(varyings, needed), limits) { enough = needed }
+  needed = without_needless(varyings, enough, limits, earlier)
+  if needed.size < enough.size and fits(permitting(varyings, needed), limits, earlier) {
+    enough = needed
+  }
 
   "They would fit with `split` on {enough.flat_map(index => varyings[index].names).join(", ")}."
+}
+
+type NoRoom { is_certain: Bool }
+
+// Returns values that it's enough to permit splitting, and how they're packed then. That's usually
+// all of them. But a permission can hurt if it brings a value back to its earlier place, so each
+// choice of those is tried. The tries share one search's steps, and pay for the slots and values.
+fn permit_enough(varyings: [Varying], limits: Limits, earlier: Earlier) -> (List<Int>, Packing) {
+  whole =
+    List.filled_by(varyings.size, index => index).filter(index => not varyings[index].may_split)
+  var is_certain = true
+  _ = {
+    return (whole, pack.pack(permitting(varyings, whole), limits, earlier))
+  } catch freest {
+    is_certain = freest.is_certain(limits)
+  }
+
+  returning = whole.filter(index => keep.could_return(varyings[index], earlier))
+  if returning.is_empty() { fail NoRoom { is_certain } }
+
+  var steps = limits.steps, withheld = Set.of(returning)
+  if pack.find_room(permitting(varyings, whole), limits.slots, Earlier {}, edit steps)
+      == :too_little {
+    fail NoRoom { is_certain: true }
+  }
+
+  loop {
+    permitted = whole.filter(index => not withheld.has(index))
+    trial = permitting(varyings, permitted)
+    room = pack.find_room(trial, limits.slots, earlier, edit steps)
+    if room == :enough {
+      packing = pack.pack(trial, limits, earlier) catch _ { fail NoRoom { is_certain: false } }
+      return (permitted, packing)
+    }
+
+    if room == :unknown { is_certain = false }
+
+    // This counts down in binary.
+    for index in returning {
+      if withheld.swap_remove(index) { break }
+      withheld.add(index)
+    }
+
+    if withheld.is_empty() { fail NoRoom { is_certain } }
+    if steps < limits.slots + varyings.size { fail NoRoom { is_certain: false } }
+    steps -= limits.slots + varyings.size
+  }
 }
 
 // Leaves out each of the `enough` values that the rest fit without splitting, from the last to the
 // first. The tries share one search's steps. Each also pays a step for every slot, since it may
 // fill them all, so a very long list doesn't take quadratic time.
-fn without_needless(varyings: [Varying], enough: [Int], limits: Limits) -> List<Int> {
-  var trial = permitting(varyings, enough), steps = limits.steps
-  for index in reverse enough {
-    if steps < limits.slots { break }
-    steps -= limits.slots
-    trial[index].may_split = false
-    if pack.find_room(trial, limits.slots, Earlier {}, edit steps) != :enough {
-      trial[index].may_split = true
+fn without_needless(
+  varyings: [Varying],
+  enough: [Int],
+  limits: Limits,
+  earlier: Earlier,
+) -> List<Int> {
+  var trial = permitting(varyings, enough), steps = limits.steps, is_settled = false
+  while not is_settled {
+    is_settled = true
+    for index in reverse enough {
+      if not trial[index].may_split { continue }
+      if steps < limits.slots { break }
+      steps -= limits.slots
+      trial[index].may_split = false
+      if pack.find_room(trial, limits.slots, earlier, edit steps) != :enough {
+        trial[index].may_split = true
+      } else if keep.could_return(trial[index], earlier) {
+        is_settled = false  // Its earlier place is free now, so the others get another try.
+      }
     }
   }
 
@@ -141,8 +231,8 @@ fn permitting(varyings: [Varying], indexes: [Int]) -> List<Varying> {
   changed
 }
 
-fn fits(varyings: [Varying], limits: Limits) -> Bool {
-  _ = pack.pack(varyings, limits) catch Shortage { .. } { return false }
+fn fits(varyings: [Varying], limits: Limits, earlier: Earlier) -> Bool {
+  _ = pack.pack(varyings, limits, earlier) catch Shortage { .. } { return false }
   true
 }
 

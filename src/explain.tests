@@ -1,11 +1,16 @@
-import ./helpers { all_read, pipeline_of }
+import ./helpers { all_read, earlier_of, pipeline_of }
 
-fn explanation(outputs: Str, slots: Size, steps: Size = 100_000) -> Text {
+fn explanation(
+  outputs: Str,
+  slots: Size,
+  steps: Size = 100_000,
+  earlier: Earlier = Earlier {},
+) -> Text {
   stages = pipeline_of(all_read(outputs))
   varyings = link.link(stages).varyings
   limits = Limits { slots, steps }
-  _ = pack.pack(varyings, limits) catch shortage {
-    return explain(shortage, varyings, stages.consumers, limits)
+  _ = pack.pack(varyings, limits, earlier) catch shortage {
+    return explain(shortage, varyings, stages.consumers, limits, earlier)
   }
 
   "they fit"
@@ -72,4 +77,55 @@ test "a shortage is exact only if every blending mode's search finished" {
   outputs = "a mat3x2; b mat3x2; c mat2[3]; d mat2[3] flat"
   expect explanation(outputs, 9, steps: 6).starts_with("the values need at least 10 slots, ")
   expect explanation(outputs, 9).starts_with("the values need 10 slots, ")
+}
+
+test "it marks the kept values, and says when they're in the way" {
+  earlier = earlier_of("a slot[0].xy; c slot[1].xy")
+  expect explanation("a vec2; c vec2; tint vec4", 2, earlier: earlier) == """
+    the values need 3 slots, and the limit is 2.
+
+    smooth needs at least 2 slots, because it has 8 parts:
+      tint  vec4       4 parts  read by c
+      a     vec2 kept  2 parts  read by c
+      c     vec2 kept  2 parts  read by c
+
+    With the kept places they need at least 3 slots, because the search ruled out every arrangement in 2 slots.
+    They would fit with `split` on tint.
+    They would fit without --keep.
+    """
+}
+
+test "it names a kept value that's past the grid, which no split can help" {
+  expect explanation("a vec3; b vec3", 1, earlier: earlier_of("b slot[4].xyz")).ends_with("""
+    With the kept places they need at least 5 slots, because b reaches slot[4].
+    Splitting more values wouldn't be enough.
+    """)
+}
+
+test "it suggests a split that brings a value back to its place" {
+  earlier = earlier_of("a slot[0].xyz; b slot[1].xyz; c.x slot[0].w; c.y slot[1].w")
+  expect explanation("a vec3; b vec3; c vec2", 2, earlier: earlier)
+    .ends_with("They would fit with `split` on c.")
+}
+
+test "it withholds a split that would bring a value back to a place past the grid" {
+  earlier = earlier_of("a slot[0].xyz; b slot[1].xyz; c.x slot[8].x; c.y slot[9].x")
+  outputs = "a vec3; b vec3; c vec2; d vec4"
+  expect explanation(outputs, 3, earlier: earlier).ends_with("They would fit with `split` on d.")
+
+  // The only split that would help is the one that has to be withheld.
+  expect explanation("a vec3; b vec3; c vec2", 2, earlier: earlier)
+    .ends_with("Splitting more values wouldn't be enough.")
+}
+
+test "it may take one value back to its place, and not another" {
+  (far, near) = each(("c", "d"), ("d", "c"))
+  earlier = earlier_of(
+    "a slot[0].xyz; b slot[1].xyz; e slot[2].xy; "
+      + "{far}.x slot[8].x; {far}.y slot[9].x; {near}.x slot[0].w; {near}.y slot[1].w"
+  )
+  outputs = "a vec3; b vec3; c vec2; d vec2; e vec2"
+  expect explanation(outputs, 3, earlier: earlier).ends_with("`split` on {near}.")
+  expect explanation(outputs, 3, steps: 0, earlier: earlier)
+    .ends_with("whether more splitting would help.")
 }

@@ -38,6 +38,19 @@ pub fn choose(varyings: [Varying], earlier: Earlier) -> Kept {
   kept
 }
 
+// Whether permitting a split could bring the value back to an earlier place.
+pub fn could_return(varying: Varying, earlier: Earlier) -> Bool {
+  varying.names.any(name => {
+    earlier.place_of.get(name) is some(place)
+      and reuse.placements_at(earlier.places[place], varying) is none
+      and reuse.placements_at(earlier.places[place], Varying {
+        ..varying,
+        names: [],
+        may_split: true,
+      }) is not none
+  })
+}
+
 // The number of slots up to the last one that a kept value uses.
 pub fn end_of(kept: Kept) -> Size { kept.map((_, stay) => stay.end_slot()).max() else 0 }
 

@@ -17,13 +17,16 @@ pub data Place {
 }
 
 // The places don't overlap. Names that were merged have the same index in `place_of`. `values_of`
-// has the names in each stage's map. An Earlier that's empty keeps nothing.
+// has the names in each stage's map. Without `--keep`, it's empty.
 pub data Earlier {
   places: List<Place> = [],
   place_of: Map<Text, Size> = Map(),
   producer: Text? = none,
   values_of: Map<Text, Set<Text>> = Map(),
 }
+
+// Whether there are earlier maps at all, even if they have no values.
+pub fn Earlier.is_given(self) -> Bool { @producer is not none }
 
 data Listed { entry: Entry, line: Int }
 

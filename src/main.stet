@@ -1,9 +1,10 @@
-// slotpack [--slots N] [--steps N] [FILE...]
+// slotpack [--slots N] [--steps N] [--keep FILE] [FILE...]
 //
 // Reads the declarations of a producer and its consumers, and prints where each value goes.
 import cli
 import io
 import system
+import ./earlier { Earlier }
 import ./explain
 import ./link
 import ./pack { Limits }
@@ -20,9 +21,10 @@ data Options {
   files: List<cli.File>,
   slots: SlotCount = 16,    // how many slots there are
   steps: Size = 1_000_000,  // how many moves each search may take back
+  keep: cli.File?,          // keep values where they lie in FILE, which an earlier run printed
 }
 
-Options is cli.Cli { files as "FILE" }
+Options is cli.Cli { files as "FILE", keep as "--keep FILE" }
 
 table Exit    | code: u8 {
   packed      | 0
@@ -38,14 +40,20 @@ fn main() -> u8 {
   stages = pipeline.parse(sources) catch e { return complain(:bad_input, e.text()) }
   interface = link.link(stages) catch e { return complain(:bad_input, e.text()) }
 
+  var before = Earlier {}
+  if options.keep is some(file) {
+    maps = read_file(file) catch e { return complain(:bad_input, e.unquoted()) }
+    before = earlier.parse(maps) catch e { return complain(:bad_input, e.text()) }
+  }
+
   limits = Limits { slots: options.slots, steps: options.steps }
-  packing = pack.pack(interface.varyings, limits) catch shortage {
-    explanation = explain.explain(shortage, interface.varyings, stages.consumers, limits)
+  packing = pack.pack(interface.varyings, limits, before) catch shortage {
+    explanation = explain.explain(shortage, interface.varyings, stages.consumers, limits, before)
     io.print_error("slotpack: {explanation}")
     return if shortage.is_certain(limits) { Exit.shortage.code } else { Exit.undecided.code }
   }
 
-  io.write_stdout(report.report(stages, interface, packing, limits)) catch e {
+  io.write_stdout(report.report(stages, interface, packing, limits, before)) catch e {
     return complain(:output_lost, "the maps are incomplete: {e.unquoted()}")
   }
 
@@ -58,10 +66,11 @@ fn read_sources(files: [cli.File]) -> List<Source> {
     return [Source { name: "<stdin>", text: io.read_stdin().utf8_lossy(), is_stdin: true }]
   }
 
-  files.map(file => Source {
-    name: file.text(),
-    text: io.reader(file.path()).read_all().utf8_lossy(),
-  })
+  files.map(file => read_file(file))
+}
+
+fn read_file(file: cli.File) -> Source {
+  Source { name: file.text(), text: io.reader(file.path()).read_all().utf8_lossy() }
 }
 
 fn complain(exit: Exit, message: Str) -> u8 {

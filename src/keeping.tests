@@ -1,0 +1,344 @@
+// Runs the real main with --keep, on cases that are written out.
+import server/scenarios { CommandResult, run_command, write_file }
+import ./main
+
+fn with_tool(scene: fn()) { scenarios.run(main.main, autostart: false, scene) }
+
+// The declarations are separated by semicolons, to keep the tests short.
+fn run_keeping(maps: Str, stages: Str, options: Str = "") -> CommandResult {
+  write_file("old.maps", maps)
+  write_file("stages.pack", stages.replace(";", "\n"))
+  run_command("--keep old.maps {options} stages.pack")
+}
+
+test "a new value goes beside the kept ones, and only its stages are rebuilt" with scenarios {
+  maps = """
+    Used 2 of 16 slots, which is the fewest possible.
+
+    producer skin
+      normal  slot[0].xyz  smooth
+      st      slot[1].xy   smooth
+      uv      slot[1].zw   smooth
+
+    consumer lit
+      normal  slot[0].xyz  smooth
+      uv      slot[1].zw   smooth
+
+    consumer shadow
+      st      slot[1].xy   smooth
+      uv      slot[1].zw   smooth
+
+    """
+  stages = "producer skin; out normal vec3; out st vec2; out uv vec2; out fog float; "
+    + "consumer lit; in normal vec3; in uv vec2; in fog float; consumer shadow; in st vec2; in uv vec2"
+  stdout = """
+    Used 2 of 16 slots, which is the fewest with the kept places.
+    Rebuild skin, lit.
+
+    producer skin
+      fog     slot[0].w    smooth
+      normal  slot[0].xyz  smooth
+      st      slot[1].xy   smooth
+      uv      slot[1].zw   smooth
+
+    consumer lit
+      fog     slot[0].w    smooth
+      normal  slot[0].xyz  smooth
+      uv      slot[1].zw   smooth
+
+    consumer shadow
+      st      slot[1].xy   smooth
+      uv      slot[1].zw   smooth
+
+    """
+  with_tool(() => { expect run_keeping(maps, stages) == CommandResult { stdout } })
+}
+
+test "a slot that's given up goes to any blending mode, and a lost stage is dropped"
+    with scenarios {
+  maps = """
+    Used 2 of 16 slots, which is the fewest possible.
+
+    producer skin
+      color  slot[0].xyzw  smooth
+      pos    slot[1].xyzw  smooth
+
+    consumer toon
+      color  slot[0].xyzw  smooth
+
+    consumer shadow
+      pos    slot[1].xyzw  smooth
+
+    """
+  stages = "producer skin; out color vec4; out pos vec4; out id uvec4; "
+    + "consumer shadow; in pos vec4; consumer pick; in id uvec4"
+  stdout = """
+    Used 2 of 16 slots, which is the fewest with the kept places.
+    Removed color, which nobody reads.
+    Dropped toon.
+    Rebuild skin, pick.
+
+    producer skin
+      id   slot[0].xyzw  flat
+      pos  slot[1].xyzw  smooth
+
+    consumer shadow
+      pos  slot[1].xyzw  smooth
+
+    consumer pick
+      id   slot[0].xyzw  flat
+
+    """
+  with_tool(() => { expect run_keeping(maps, stages) == CommandResult { stdout } })
+}
+
+test "a split value stays split, even if a fresh packing would be tighter" with scenarios {
+  maps = """
+    Used 3 of 16 slots, which is the fewest with the kept places.
+    A fresh packing would use 2.
+    Split uv.
+    Rebuild skin, lit.
+
+    producer skin
+      basis[0]  slot[1].xyz  smooth
+      basis[1]  slot[2].xyz  smooth
+      uv.x      slot[1].w    smooth
+      uv.y      slot[2].w    smooth
+
+    consumer lit
+      basis[0]  slot[1].xyz  smooth
+      basis[1]  slot[2].xyz  smooth
+      uv.x      slot[1].w    smooth
+      uv.y      slot[2].w    smooth
+
+    """
+  stages = "producer skin; out basis mat2x3; out uv vec2 split; "
+    + "consumer lit; in basis mat2x3; in uv vec2"
+  stdout = """
+    Used 3 of 16 slots, which is the fewest with the kept places.
+    A fresh packing would use 2.
+    Split uv.
+    No stage needs rebuilding.
+
+    producer skin
+      basis[0]  slot[1].xyz  smooth
+      basis[1]  slot[2].xyz  smooth
+      uv.x      slot[1].w    smooth
+      uv.y      slot[2].w    smooth
+
+    consumer lit
+      basis[0]  slot[1].xyz  smooth
+      basis[1]  slot[2].xyz  smooth
+      uv.x      slot[1].w    smooth
+      uv.y      slot[2].w    smooth
+
+    """
+  with_tool(() => {
+    expect run_keeping(maps.replace("\n", "\r\n"), stages) == CommandResult { stdout }
+  })
+}
+
+test "an array that's now indexed moves if its elements lie apart" with scenarios {
+  maps = """
+    Used 3 of 16 slots, which is the fewest with the kept places.
+    Rebuild skin, lit.
+
+    producer skin
+      eye     slot[0].xyz  smooth
+      normal  slot[1].xyz  smooth
+      pos     slot[2].yzw  smooth
+      w[0]    slot[0].w    smooth
+      w[1]    slot[2].x    smooth
+
+    consumer lit
+      eye     slot[0].xyz  smooth
+      normal  slot[1].xyz  smooth
+      w[0]    slot[0].w    smooth
+      w[1]    slot[2].x    smooth
+
+    consumer shadow
+      pos     slot[2].yzw  smooth
+
+    """
+  stages = "producer skin; out eye vec3; out normal vec3; out pos vec3; out w float[2]; "
+    + "consumer lit; in eye vec3; in normal vec3; in w float[2]; consumer shadow; in pos vec3; consumer fur; in w float[2] indexed"
+  stdout = """
+    Used 3 of 16 slots, which is the fewest with the kept places.
+    Moved w.
+    Rebuild skin, lit, fur.
+
+    producer skin
+      eye     slot[0].xyz  smooth
+      normal  slot[1].xyz  smooth
+      pos     slot[2].yzw  smooth
+      w[i]    slot[0+i].w  smooth
+
+    consumer lit
+      eye     slot[0].xyz  smooth
+      normal  slot[1].xyz  smooth
+      w[i]    slot[0+i].w  smooth
+
+    consumer shadow
+      pos     slot[2].yzw  smooth
+
+    consumer fur
+      w[i]    slot[0+i].w  smooth
+
+    """
+  with_tool(() => { expect run_keeping(maps, stages) == CommandResult { stdout } })
+}
+
+test "when duplicates change, each name stays if it still can" with scenarios {
+  maps = """
+    Used 1 of 16 slots, which is the fewest possible.
+    Merged a = b.
+
+    producer skin
+      a  slot[0].xy  smooth
+      b  slot[0].xy  smooth
+      c  slot[0].zw  smooth
+
+    consumer lit
+      a  slot[0].xy  smooth
+
+    consumer decal
+      b  slot[0].xy  smooth
+
+    consumer shadow
+      c  slot[0].zw  smooth
+
+    """
+  stages = "producer skin; out a vec2; out b vec2; out c vec2; same b c; "
+    + "consumer lit; in a vec2; consumer decal; in b vec2; consumer shadow; in c vec2"
+  stdout = """
+    Used 1 of 16 slots, which is the fewest with the kept places.
+    Merged b = c.
+    Moved b.
+    Rebuild skin, decal.
+
+    producer skin
+      a  slot[0].xy  smooth
+      b  slot[0].zw  smooth
+      c  slot[0].zw  smooth
+
+    consumer lit
+      a  slot[0].xy  smooth
+
+    consumer decal
+      b  slot[0].zw  smooth
+
+    consumer shadow
+      c  slot[0].zw  smooth
+
+    """
+  with_tool(() => { expect run_keeping(maps, stages) == CommandResult { stdout } })
+}
+
+test "an indexed array that has outgrown its place moves, and pushes out nothing" with scenarios {
+  maps = """
+    Used 3 of 16 slots, which is the fewest possible.
+
+    producer skin
+      lights[i]  slot[0+i].xyzw  smooth
+      pos        slot[2].xyzw    smooth
+
+    consumer lit
+      lights[i]  slot[0+i].xyzw  smooth
+
+    consumer shadow
+      pos        slot[2].xyzw    smooth
+
+    """
+  stages = "producer skin; out lights vec4[3]; out pos vec4; "
+    + "consumer lit; in lights vec4[3] indexed; consumer shadow; in pos vec4"
+  stdout = """
+    Used 6 of 16 slots, which is the fewest with the kept places.
+    A fresh packing would use 4.
+    Moved lights.
+    Rebuild skin, lit.
+
+    producer skin
+      lights[i]  slot[3+i].xyzw  smooth
+      pos        slot[2].xyzw    smooth
+
+    consumer lit
+      lights[i]  slot[3+i].xyzw  smooth
+
+    consumer shadow
+      pos        slot[2].xyzw    smooth
+
+    """
+  with_tool(() => { expect run_keeping(maps, stages) == CommandResult { stdout } })
+}
+
+test "a shortage says if the values would fit without --keep" with scenarios {
+  maps = """
+    Used 2 of 16 slots, which is the fewest possible.
+
+    producer skin
+      a  slot[0].xy  smooth
+      b  slot[0].zw  smooth
+      c  slot[1].xy  smooth
+      d  slot[1].zw  smooth
+
+    consumer lit
+      a  slot[0].xy  smooth
+      b  slot[0].zw  smooth
+      c  slot[1].xy  smooth
+      d  slot[1].zw  smooth
+
+    """
+  stages = "producer skin; out a vec2; out c vec2; out tint vec4; "
+    + "consumer lit; in a vec2; in c vec2; in tint vec4"
+  with_tool(() => {
+    slots = each(1, 2)
+    result = run_keeping(maps, stages, "--slots {slots}")
+    expect result.exit_code == 1 and result.stdout == ""
+    expect result.stderr.ends_with("\nThey would fit without --keep.\n") == (slots == 2)
+  })
+}
+
+fn refusal(message: Str) -> CommandResult {
+  CommandResult { exit_code: 2, stderr: "slotpack: {message}\n" }
+}
+
+const one_value = "producer skin; out pos vec4; consumer lit; in pos vec4"
+
+test "bad earlier maps are refused, but only after the declarations' mistakes" with scenarios {
+  with_tool(() => {
+    expect run_keeping("", one_value) == refusal("old.maps: there's no producer's map")
+    expect run_keeping("Used 1.\r\rproducer skin\r  pos\r", one_value)
+      == refusal("old.maps:4: no run would print this line in a map")
+    expect run_command("--keep nothing stages.pack") == refusal("nothing: no such file or folder")
+
+    unlinked = refusal("stages.pack:3: `skin` has no output named `pos`")
+    expect run_keeping("", "producer skin; consumer lit; in pos vec4") == unlinked
+    expect run_command("--keep nothing stages.pack") == unlinked
+  })
+}
+
+fn above_the_maps(maps: Str, stages: Str) -> Text {
+  Text(run_keeping(maps, stages).stdout.cut_text("\n\n").0)
+}
+
+test "a stage is new if it has another name or another role" with scenarios {
+  with_tool(() => {
+    first_line = "Used 1 of 16 slots, which is the fewest with the kept places."
+    pos = "pos slot[0].xyzw smooth"
+    expect above_the_maps("producer lit\n{pos}\nconsumer skin\n{pos}", one_value)
+      == "{first_line}\nRebuild skin, lit."
+    expect above_the_maps("producer z\n{pos}\nconsumer lit\n{pos}\nconsumer a", one_value)
+      == "{first_line}\nDropped a.\nDropped z.\nRebuild skin."
+    expect above_the_maps("producer skin\nconsumer lit", one_value)
+      == "{first_line}\nRebuild skin, lit."
+  })
+}
+
+test "a value that has changed is listed as moved, even if it lands in the same parts"
+    with scenarios {
+  with_tool(() => {
+    pos = "pos slot[0].xyzw flat"
+    expect above_the_maps("producer skin\n{pos}\nconsumer lit\n{pos}", one_value)
+      .ends_with("\nMoved pos.\nRebuild skin, lit.")
+  })
+}

@@ -67,8 +67,8 @@
   the slots, up to the last one that's used.
 
 ### With `--keep`
-- A value is split or whole by where its numbers lie. If its pieces happen to lie together, it's kept
-  and printed whole, and needs no permission.
+- If the pieces of a split value happen to lie together, it's kept even if `split` is taken away, and
+  is then printed whole.
 - The maps spell a `mat2x3` like a `vec3[2]`, and an `int` like a flat `float`. A change between
   those moves nothing, unless the place breaks a rule of the new type.
 - A value that isn't kept is listed as moved even if it lands in the same parts.

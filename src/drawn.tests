@@ -70,6 +70,47 @@ pub fn draw_outputs(edit rng: random.Rng, count: Int, longest: Int) -> List<Outp
   outputs
 }
 
+// Makes one of the changes that a studio might make between two runs.
+pub fn change(edit outputs: List<Output>, edit rng: random.Rng) {
+  unused = 1 + (outputs.map(each => each.group).max() else 0)
+  new = Output { ..draw_outputs(edit rng, 1, 3)[0], name: "v{rng.below(100)}", group: unused }
+  if outputs.is_empty() or rng.below(4) == 0 {
+    blend = if new.scalar == "float" and rng.below(4) > 0 { outputs.first()?.blend } else { none }
+    if not outputs.any(each => each.name == new.name) {
+      outputs.push(Output { ..new, blend: blend else new.blend })
+    }
+
+    return
+  }
+
+  at = rng.below(outputs.size)
+  before = copy outputs[at]
+  other = copy outputs[rng.below(outputs.size)]
+  match rng.below(10) {
+    0 => _ = outputs.remove(at)
+    1 => outputs[at].is_in = new.is_in
+    2 => outputs[at].may_split = not before.may_split
+    3 => outputs[at].is_indexed_in = [false, not before.is_indexed(), not before.is_indexed()]
+    4 => outputs[at].group = unused
+    5 => outputs[at] = Output { ..other, name: before.name, is_in: before.is_in }
+    6 => outputs[at] = Output { ..new, name: before.name }
+    else => {
+      grows = rng.below(3) > 0
+      for edit each in outputs {
+        if each.group == before.group and each.length is some(length) {
+          each.length = if grows { length + 1 } else { max(length - 1, 1) }
+        }
+      }
+    }
+  }
+
+  for edit each in outputs {
+    for stage in 0..stages.size {
+      if not each.is_in[stage] or each.length is none { each.is_indexed_in[stage] = false }
+    }
+  }
+}
+
 // Counting settles most drawn pipelines, but indexed arrays of vec2 often take a search.
 pub fn Output.made_awkward(self) -> Output {
   length = @columns + @rows

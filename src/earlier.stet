@@ -14,6 +14,8 @@ pub data Place {
   stride: Int?,
   // These go by element, then column, then row. An indexed array has just its first element's.
   cells: List<Cell>,
+  // For each cell, whether its vector was cut into single numbers.
+  is_cut: List<Bool>,
 }
 
 // The places don't overlap. Names that were merged have the same index in `place_of`. `values_of`
@@ -118,7 +120,7 @@ fn assemble(name: Str, lines: [Listed], file: Str) -> Place {
     rows = max(rows, if entry.row is some(row) { max(row + 1, 2) } else { entry.width })
   }
 
-  var cells = List<Cell>()
+  var cells = List<Cell>(), is_cut = List<Bool>()
   for listed in lines {
     entry = listed.entry
     var vector = 0
@@ -130,6 +132,7 @@ fn assemble(name: Str, lines: [Listed], file: Str) -> Place {
     }
 
     cells.append(entry.cells())
+    is_cut.grow_by(entry.width, entry.row is not none)
   }
 
   var size = rows
@@ -139,7 +142,7 @@ fn assemble(name: Str, lines: [Listed], file: Str) -> Place {
   }
 
   check_spacing(name, lines, file)
-  Place { blend: first.blend, counts, rows, stride: first.stride, cells }
+  Place { blend: first.blend, counts, rows, stride: first.stride, cells, is_cut }
 }
 
 // An indexed array's elements are one slot apart, unless they're whole matrices.

@@ -1,5 +1,5 @@
 // Reads the printed maps as a shader's author would. It uses none of the program's code.
-import ./drawn { Output }
+import ./drawn { Output, merged, stages }
 import ./helpers { number_in }
 
 // A name, an element, a column and a row.
@@ -58,4 +58,48 @@ pub data Finder { map: read Map<Number, Place>, name: Str }
 
 pub fn Finder.get(self, element: Int, column: Int, row: Int) -> Place {
   @map[(Text(@name), element, column, row)]
+}
+
+// Checks the rules that must always hold, and returns the blending mode of each slot that's used.
+pub fn check_rules(text: Str, outputs: [Output], slots: Int) -> Map<Int, Text> {
+  maps = stages.map(heading => read_map(text, heading, outputs))
+  var data_at = Map<(Int, Int), (Int, Int, Int, Int)>(), blend_of = Map<Int, Text>()
+  var counts = [0; 3]
+  for output in outputs.filter(each => each.is_read()) {
+    group = merged(outputs).first_where(each => each.group == output.group) else panic("no group")
+    at = Finder { map: maps[0], name: output.name }
+    for element in 0..(output.length else 1) {
+      for column in 0..output.columns {
+        for row in 0..output.rows {
+          place = at.get(element, column, row)
+          for stage, map in maps {
+            if not output.is_in[stage] { continue }
+            expect map[(output.name, element, column, row)] == place
+            counts[stage] += 1
+          }
+
+          expect place == maps[0][(group.name, element, column, row)]
+          expect 0 <= place.slot < slots and place.blend == output.blend
+          expect blend_of.get_or_insert(place.slot, output.blend) == output.blend
+          held = (output.group, element, column, row)
+          expect data_at.get_or_insert((place.slot, place.part), held) == held
+
+          if group.is_indexed() and element > 0 {
+            first = at.get(0, column, row)
+            expect place.part == first.part
+            expect place.slot - first.slot == element * (at.get(1, column, row).slot - first.slot)
+          }
+
+          if not group.may_split {
+            corner = at.get(element, 0, 0)
+            expect (place.slot, place.part) == (corner.slot + column, corner.part + row)
+          }
+        }
+      }
+    }
+  }
+
+  // The maps have nothing else.
+  for stage, map in maps { expect map.size == counts[stage] }
+  blend_of
 }

@@ -1,5 +1,5 @@
 // Decides whether a value may lie at an earlier place, leaving the other values aside, and what
-// pieces that makes of it. It goes by where the numbers lie, and not by how their lines were cut.
+// pieces that makes of it.
 import ./earlier { Place }
 import ./link { Varying }
 import ./piece { Cell, Piece, Placement, Span }
@@ -23,17 +23,23 @@ pub fn placements_at(place: Place, varying: Varying) -> List<Placement>? {
   if not looks_unchanged(place, varying.value_type, varying.blend) { return none }
 
   whole = Piece.whole(varying.value_type)
-  if place.stride is some(stride) { return cut(whole, place.cells, stride, varying.may_split) }
-
   size = whole.atom_count()
-  if varying.is_indexed {
-    return cut(whole, place.cells[..size], try spacing(place.cells, size), varying.may_split)
+  if place.stride is not none {
+    return cut(whole, place.cells, place.is_cut, place.stride, varying.may_split)
+  }
+
+  if varying.is_indexed and whole.elements.size > 1 {
+    stride = try spacing(place.cells, size)
+    return cut(whole, place.cells[..size], List.filled(size, false), stride, varying.may_split)
   }
 
   var placements = List<Placement>()
-  for start, cells in place.cells.chunks(size).list() {
+  for start in 0..whole.elements.size {
     element = Piece { ..whole, elements: Span { start, size: 1 } }
-    placements.append(try cut(element, cells, 1, varying.may_split))
+    (from, to) = (start * size, (start + 1) * size)
+    placements.append(
+      try cut(element, place.cells[from..to], place.is_cut[from..to], none, varying.may_split)
+    )
   }
 
   placements
@@ -41,7 +47,6 @@ pub fn placements_at(place: Place, varying: Varying) -> List<Placement>? {
 
 // How many slots each element lies past the one before, if they're all in the same parts.
 fn spacing(cells: [Cell], element_size: Int) -> Int? {
-  if cells.size == element_size { return 1 }
   stride = cells[element_size].slot - cells[0].slot
   for at, cell in cells[element_size..] {
     if cell != Cell { ..cells[at], slot: cells[at].slot + stride } { return none }
@@ -50,23 +55,34 @@ fn spacing(cells: [Cell], element_size: Int) -> Int? {
   stride
 }
 
-// Cuts a piece no more than it has to be, for its first element to lie in these cells.
-fn cut(piece: Piece, cells: [Cell], stride: Int, may_split: Bool) -> List<Placement>? {
+// Cuts a piece so that its first element lies in these cells. If it was split, but its pieces
+// happen to lie together, then it keeps its lines if it may, and is whole otherwise.
+fn cut(
+  piece: Piece,
+  cells: [Cell],
+  is_cut: [Bool],
+  stride: Int?,
+  may_split: Bool,
+) -> List<Placement>? {
   corner = cells[0]
   lies_together = every at, cell in cells {
     cell.slot == corner.slot + at / piece.rows.size
       and cell.part == corner.part + at % piece.rows.size
   }
 
-  if lies_together and (piece.elements.size == 1 or stride == piece.columns.size) {
+  is_back_to_back = stride is none or stride == piece.columns.size
+  can_be_whole = lies_together and (is_back_to_back or piece.elements.size == 1)
+  can_be_cut = may_split and cells.size > 1
+  was_whole = is_back_to_back and not is_cut.has(true)
+  if can_be_whole and (was_whole or not can_be_cut) {
     return [Placement { piece, slot: corner.slot, part: corner.part }]
   }
 
-  if not may_split or cells.size == 1 { return none }
+  if not can_be_cut { return none }
   var placements = List<Placement>()
-  smaller = piece.divide()
-  for at, own in cells.chunks(cells.size / smaller.size).list() {
-    placements.append(try cut(smaller[at], own, stride, may_split))
+  for at, smaller in piece.divide() {
+    (from, to) = (at * smaller.atom_count(), (at + 1) * smaller.atom_count())
+    placements.append(try cut(smaller, cells[from..to], is_cut[from..to], stride, may_split))
   }
 
   placements

@@ -32,8 +32,14 @@ test "a split value stays split, if that's still permitted" {
   expect pieces(lines, "mat2") is none
 }
 
-test "pieces that lie together are whole" {
-  expect pieces("a.x slot[0].z; a.y slot[0].w", each("vec2", "vec2 split")) == [(0, 2, 2, 1)]
+test "pieces that happen to lie together keep their lines, and need no permission" {
+  vector = "a.x slot[0].z; a.y slot[0].w"
+  expect pieces(vector, "vec2 split") == [(0, 2, 1, 1), (0, 3, 1, 1)]
+  expect pieces(vector, "vec2") == [(0, 2, 2, 1)]
+
+  matrices = "a[i][0] slot[0+i].xy; a[i][1] slot[1+i].xy"
+  expect pieces(matrices, "mat2[1] indexed split") == [(0, 0, 2, 1), (1, 0, 2, 1)]
+  expect pieces(matrices, "mat2[1] indexed") == [(0, 0, 2, 2)]
 }
 
 test "an array that's now indexed has to lie back to back" {

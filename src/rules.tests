@@ -7,48 +7,10 @@ import ./drawn {
 }
 import ./helpers { number_after }
 import ./main
-import ./printed { Finder, read_map }
+import ./printed { check_rules }
 
 fn check_maps(text: Str, outputs: [Output], slots: Int) {
-  maps = stages.map(heading => read_map(text, heading, outputs))
-  var data_at = Map<(Int, Int), (Int, Int, Int, Int)>(), blend_of = Map<Int, Text>()
-  var counts = [0; 3]
-  for output in outputs.filter(each => each.is_read()) {
-    group = merged(outputs).first_where(each => each.group == output.group) else panic("no group")
-    at = Finder { map: maps[0], name: output.name }
-    for element in 0..(output.length else 1) {
-      for column in 0..output.columns {
-        for row in 0..output.rows {
-          place = at.get(element, column, row)
-          for stage, map in maps {
-            if not output.is_in[stage] { continue }
-            expect map[(output.name, element, column, row)] == place
-            counts[stage] += 1
-          }
-
-          expect place == maps[0][(group.name, element, column, row)]
-          expect 0 <= place.slot < slots and place.blend == output.blend
-          expect blend_of.get_or_insert(place.slot, output.blend) == output.blend
-          held = (output.group, element, column, row)
-          expect data_at.get_or_insert((place.slot, place.part), held) == held
-
-          if group.is_indexed() and element > 0 {
-            first = at.get(0, column, row)
-            expect place.part == first.part
-            expect place.slot - first.slot == element * (at.get(1, column, row).slot - first.slot)
-          }
-
-          if not group.may_split {
-            corner = at.get(element, 0, 0)
-            expect (place.slot, place.part) == (corner.slot + column, corner.part + row)
-          }
-        }
-      }
-    }
-  }
-
-  // The maps have nothing else, and the summary counts the slots that they use.
-  for stage, map in maps { expect map.size == counts[stage] }
+  blend_of = check_rules(text, outputs, slots)
   expect text.starts_with("Used {blend_of.size} of ")
 
   // Each blending mode has one run of slots, in a fixed order.

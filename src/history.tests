@@ -1,0 +1,360 @@
+// Changes drawn pipelines again and again, with each run keeping the places of the one before, and
+// checks all that's printed against the ticket's words. It uses none of the program's code but
+// main.
+import random
+import server/scenarios { CommandResult, run_command, write_file }
+import ./crowded { Block, Grid }
+import ./drawn { Output, blends, draw_outputs, input_for, merged, permitting, stages }
+import ./helpers { number_after }
+import ./main
+import ./printed { Finder, check_rules, read_map }
+
+const plenty = 1_000_000
+
+// The slot and part of each number of a value, by element, then column, then row.
+type Cells = List<(Int, Int)>
+
+// Some declarations, and what was printed for them.
+data Run { outputs: List<Output>, text: Text }
+
+fn Run.passed(self, name: Str) -> read Output? {
+  @outputs.first_where(each => each.name == name and each.is_read())
+}
+
+fn value_of(output: Output, outputs: [Output]) -> Output {
+  merged(outputs).first_where(each => each.group == output.group) else panic("it isn't passed")
+}
+
+// Where the run's lines put a value, if they're read as being for this type.
+fn Run.cells(self, output: Output) -> Cells {
+  outputs = @outputs.map(each => if each.name == output.name { output } else { each })
+  at = Finder { map: read_map(@text, stages[0], outputs), name: output.name }
+  List.filled_by(output.part_count(), n => {
+    place =
+      at.get(n / (output.columns * output.rows), n / output.rows % output.columns, n % output.rows)
+    (place.slot, place.part)
+  })
+}
+
+// What a map shows of a type. The length of an indexed array is shown as 0.
+fn shown(output: Output, is_indexed: Bool) -> (Text, Int, List<Int>) {
+  var counts = List<Int>()
+  if output.length is some(length) {
+    counts.push(if is_indexed { 0 } else { length })
+  }
+
+  if output.columns > 1 { counts.push(output.columns) }
+  (output.blend, output.rows, counts)
+}
+
+// Whether a merged value may lie in these cells.
+fn is_allowed(value: Output, cells: Cells) -> Bool {
+  size = value.columns * value.rows
+  is_whole = every n, cell in cells {
+    cell
+      == (
+        cells[n / size * size].0 + n % size / value.rows,
+        cells[n / size * size].1 + n % value.rows,
+      )
+  }
+
+  if not value.is_indexed() { return is_whole or value.may_split }
+  (is_whole and is_spaced(cells, size, value.columns))
+    or (value.may_split and is_spaced(cells, size, 1))
+}
+
+fn is_spaced(cells: Cells, size: Int, stride: Int) -> Bool {
+  every n, cell in cells {
+    cell == (cells[n % size].0 + n / size * stride, cells[n % size].1)
+  }
+}
+
+fn blend_number(output: Output) -> Int { blends.find(output.blend) else panic("no such mode") }
+
+// Adds the cells, and says whether there was room for them.
+fn occupy(edit grid: Grid, output: Output, cells: Cells) -> Bool {
+  var has_room = true
+  for (slot, part) in cells {
+    if not crowded.has_room(grid, (1, 1, blend_number(output)), slot, part) { has_room = false }
+    grid[(slot, part)] = blend_number(output)
+  }
+
+  has_room
+}
+
+fn lines_after(text: Str, start: Str) -> List<Text> {
+  text.lines().filter_map(line => Text((try line.strip_prefix(start)).trim_suffix(".")))
+}
+
+// Runs the command, and counts how often it has met each kind of case.
+type Checker { rng: random.Rng, before: Run, seen: Map<Text, Int> = Map() }
+
+fn Checker.run(edit self, outputs: [Output], options: Str) -> CommandResult {
+  write_file("old", @before.text)
+  run_command(options, input: input_for(outputs, edit @rng))
+}
+
+// Checks that each value is where it was or else is listed as moved, and has one of the ticket's
+// reasons for that. Returns the names that were kept.
+fn Checker.check_kept(edit self, now: Run) -> List<Output> {
+  moved = lines_after(now.text, "Moved ")
+  both = now.outputs.filter(each => each.is_read() and @before.passed(each.name) is not none)
+  expect moved == both.map(each => each.name).filter(name => moved.has(name)).sorted()
+
+  kept = both.filter(each => not moved.has(each.name))
+  var grid = Grid()
+  for output in kept { _ = occupy(edit grid, output, now.cells(output)) }
+
+  for output in both {
+    was = copy (@before.passed(output.name) else panic("it was passed"))
+    was_indexed = value_of(was, @before.outputs).is_indexed()
+    if shown(was, was_indexed) != shown(output, was_indexed) {
+      @seen.increment("changed")
+      expect moved.has(output.name)
+      continue
+    }
+
+    cells = @before.cells(output)
+    has_grown = was_indexed and (output.length else 0) > (was.length else 0)
+    rivals = kept.filter(each => {
+      (each.group == output.group) != (@before.passed(each.name)?.group == was.group)
+    })
+
+    if not moved.has(output.name) {
+      @seen.increment(if has_grown { "grown and kept" } else { "kept" })
+      expect now.cells(output) == cells
+    } else if not is_allowed(value_of(output, now.outputs), cells) {
+      @seen.increment("breaks a rule")
+    } else if rivals.any(each => each.name < output.name or has_grown) {
+      @seen.increment("duplicates")
+    } else {
+      @seen.increment("no room")
+      var tried = copy grid
+      expect has_grown and not occupy(edit tried, output, cells)
+    }
+  }
+
+  kept
+}
+
+fn names_in(outputs: [Output], stage: Int) -> List<Text> {
+  outputs.filter(each => each.is_read() and each.is_in[stage]).map(each => each.name).sorted()
+}
+
+fn Checker.check_rebuilds(edit self, now: Run) {
+  moved = lines_after(now.text, "Moved ")
+  var expected = List<Text>()
+  for line in now.text.lines() {
+    stage = stages.find(line) else continue
+    names = names_in(now.outputs, stage)
+    if names != names_in(@before.outputs, stage) or names.any(name => moved.has(name)) {
+      expected.push(line.cut(' ').1 else panic("a stage has a name"))
+    } else if names.all(
+      name => now.passed(name)?.type_word() == @before.passed(name)?.type_word()
+    ) {
+      // It works as it was built.
+      @seen.increment("not rebuilt")
+      expect read_map(now.text, line, now.outputs) == read_map(@before.text, line, @before.outputs)
+    }
+  }
+
+  last = if expected.is_empty() {
+    "No stage needs rebuilding."
+  } else {
+    "Rebuild {expected.join(", ")}."
+  }
+
+  expect now.text.contains("\n{last}\n\nproducer p\n")
+}
+
+// The fewest slots around the kept values, or none if that's too much for brute force.
+fn fewest_around(now: Run, kept: [Output], others: [Output]) -> Int? {
+  var grid = Grid()
+  for output in kept { _ = occupy(edit grid, output, now.cells(output)) }
+  blocks: List<Block> = others.flat_map(value => {
+    value.blocks().map(((width, height)) => (width, height, blend_number(value)))
+  })
+
+  if blocks.count(block => block.0 * block.1 > 1) > 6 {
+    none
+  } else {
+    crowded.fewest_slots(grid, blocks)
+  }
+}
+
+fn Checker.check_summary(edit self, now: Run, kept: [Output], used: Int, steps: Int) {
+  lines = now.text.lines()
+  var least = used
+  if lines[0] != "Used {used} of 400 slots, which is the fewest with the kept places." {
+    least = number_after(lines[0].trim_suffix("."), "rule out ")
+    expect lines[0]
+      == "Used {used} of 400 slots. The search ran out of steps before it could rule out {least}."
+    expect steps < plenty and least < used
+  }
+
+  fresh = number_after(@run(now.outputs, "--slots 400 --steps {steps}").stdout, "Used ")
+  if fresh < used {
+    @seen.increment("fresh")
+    expect lines[1] == "A fresh packing would use {fresh}."
+  } else {
+    expect not now.text.contains("fresh")
+  }
+
+  others = merged(now.outputs).filter(value => not kept.any(each => each.group == value.group))
+  fewest = fewest_around(now, kept, others) else return
+  @seen.increment("fewest")
+  expect least <= fewest <= used
+  if steps < plenty { return }
+
+  // Another value is split just if keeping it whole would cost a slot.
+  split = lines_after(now.text, "Split ")
+  whole = others.map(each => Output { ..each, may_split: false })
+  is_split = others.map(value => split.has(value.names(now.outputs).join(" = ")))
+  if fewest_around(now, kept, whole) is some(unsplit) {
+    expect is_split.has(true) == (used < unsplit)
+  }
+
+  for at, value in others {
+    if not is_split[at] { continue }
+    @seen.increment("split")
+    joined =
+      List.filled_by(others.size, n => if is_split[n] and n != at { others[n] } else { whole[n] })
+    if fewest_around(now, kept, joined) is some(slots) { expect slots > used }
+  }
+}
+
+// The values need `used` slots, and get fewer.
+fn Checker.check_shortage(edit self, outputs: [Output], used: Int) {
+  limit = max(used - 1 - @rng.below(3) / 2, 0)
+  options = "--keep old --slots {limit}"
+  result = @run(outputs, options)
+  expect result.exit_code == 1 and result.stdout == ""
+
+  message = result.stderr
+  if message.starts_with("slotpack: the values need at least ") {
+    expect limit < number_after(message, "need at least ") <= used
+  } else {
+    expect number_after(message, "the values need ") == used
+  }
+
+  fits_fresh = @run(outputs, "--slots {limit}").exit_code == 0
+  expect message.ends_with("\nThey would fit without --keep.\n") == fits_fresh
+
+  if lines_after(message, "They would fit with `split` on ") is [list] {
+    @seen.increment("suggested")
+    names = list.split_text(", ").map(name => Text(name))
+    expect @run(permitting(outputs, names), options).exit_code == 0
+    for value in merged(outputs.filter(each => names.has(each.name))) {
+      shorter = names.filter(name => not value.names(outputs).has(name))
+      expect @run(permitting(outputs, shorter), options).exit_code == 1
+    }
+  } else {
+    @seen.increment("no splits")
+    expect message.contains("\nSplitting more values wouldn't be enough.\n")
+    for share in [2, 2, 1] {
+      names = outputs.map(each => each.name).filter(_ => @rng.below(share) == 0)
+      expect @run(permitting(outputs, names), options).exit_code == 1
+    }
+  }
+}
+
+fn maps_in(text: Str) -> List<Text> {
+  (text.cut_text("\n\n").1 else panic("there are no maps")).lines().map(line => Text(line)).sorted()
+}
+
+fn Checker.check_next(edit self) {
+  var outputs = copy @before.outputs
+  for _ in 0..1 + @rng.below(4) { drawn.change(edit outputs, edit @rng) }
+
+  steps = [0, 3, plenty, plenty, plenty][@rng.below(5)]
+  options = "--keep old --steps {steps} --slots"
+  now = Run { outputs, text: @run(outputs, "{options} 400").stdout }
+  used = check_rules(now.text, outputs, 400).map((slot, _) => slot + 1).max() else 0
+  kept = @check_kept(now)
+  @check_rebuilds(now)
+  @check_summary(now, kept, used, steps)
+  if used > 0 and steps == plenty { @check_shortage(outputs, used) }
+
+  // Neither the order of the declarations nor a tighter grid moves anything.
+  expect maps_in(@run(outputs, "{options} {used}").stdout) == maps_in(now.text)
+
+  // With no more changes, the next run has nothing to do.
+  @before = copy now
+  again = @run(outputs, "{options} 400").stdout
+  expect maps_in(again) == maps_in(now.text) and again.contains("\nNo stage needs rebuilding.\n")
+}
+
+fn Checker.begin(edit self) {
+  outputs = draw_outputs(edit @rng, 1 + @rng.below(9), 3)
+  @before = Run { outputs, text: @run(outputs, "--slots 400").stdout }
+}
+
+fn Checker.new(seed: u64) -> Checker {
+  Checker { rng: random.new(seed), before: Run { outputs: [], text: "" } }
+}
+
+test "all that a run with --keep prints is true, after any changes" (seed: u64) with scenarios {
+  set_time_limit(120s)
+  scenarios.run(main.main, autostart: false, () => {
+    var checker = Checker.new(seed)
+    checker.begin()
+    for _ in 0..3 { checker.check_next() }
+  })
+}
+
+test "each reason to keep or move a value is drawn, and each kind of summary and advice"
+    with scenarios {
+  set_time_limit(240s)
+  var checker = Checker.new(1)
+  for _ in 0..150 {
+    scenarios.run(main.main, autostart: false, () => {
+      checker.begin()
+      for _ in 0..8 { checker.check_next() }
+    })
+  }
+
+  reasons = ["kept", "grown and kept", "changed", "breaks a rule", "duplicates", "no room"]
+  kinds = reasons[..] + ["not rebuilt", "fresh", "fewest", "split", "suggested", "no splits"]
+  expect kinds.filter(kind => (checker.seen.get(kind) else 0) < 10) == []
+}
+
+// Changes a character, or drops or repeats a line. A change to one line is made to all that are
+// like it, so that the consumers may still agree with the producer.
+fn damaged(text: Str, edit rng: random.Rng) -> Text {
+  lines = text.lines()
+  line = lines[rng.below(lines.size)]
+  if line.is_empty() { return Text(text[..rng.below(text.size)]) }
+
+  at = rng.below(line.size)
+  digits = List.filled_by(line.size, n => n).filter(n => line[n].is_digit())
+  digit = rng.choice(digits) else at
+  text.replace("{line}\n", match rng.below(6) {
+    0 => ""
+    1 => "{line}\n{line}\n"
+    2 => "{line[..at]}{Char("019iwxyz[].+* "[rng.below(14)])}{line[at + rng.below(2)..]}\n"
+    else => "{line[..digit]}{rng.below(12)}{line[digit + 1..]}\n"
+  })
+}
+
+test "damaged maps are refused by name, or else every rule still holds" with scenarios {
+  set_time_limit(240s)
+  var checker = Checker.new(2), accepted = 0
+  for _ in 0..1500 {
+    scenarios.run(main.main, autostart: false, () => {
+      checker.begin()
+      checker.before.text = damaged(checker.before.text, edit checker.rng)
+      var outputs = copy checker.before.outputs
+      drawn.change(edit outputs, edit checker.rng)
+
+      result = checker.run(outputs, "--keep old --slots 2000")
+      if result.exit_code == 2 {
+        expect result.stdout == "" and result.stderr.starts_with("slotpack: old:")
+      } else {
+        accepted += 1
+        _ = check_rules(result.stdout, outputs, 2000)
+      }
+    })
+  }
+
+  expect 300 <= accepted <= 1200
+}

@@ -72,7 +72,7 @@ fn list_changes(
   packing: Packing,
 ) -> Text {
   var text = ""
-  moved = changes.moved(earlier, interface, packing.kept)
+  moved = changes.moved(earlier, interface, packing.layout, packing.kept)
   for name in moved { text.add("Moved {name}.\n") }
   for stage in changes.dropped(earlier, pipeline) { text.add("Dropped {stage}.\n") }
 

@@ -205,8 +205,8 @@ fn Search.next_move(self, position: Position, tried: Move?) -> Move? {
     (first_part, first_kind) = (move.part, (try move.block).1 + 1)
   }
 
-  // Past the kept values, runs of slots that no block crosses can be put in any order. So those
-  // that are four wide go first, then each blending mode in turn, and no slot is left empty.
+  // Past the kept values, runs of slots that no block crosses can be put in any order. So the next
+  // is a block that's four wide, or else has the blending mode of the widest block that's left.
   var blend = position.here.blend
   if blend is none and position.slot >= @floor.slots.size {
     on = @shelves.find_where(shelf => shelf.first < shelf.end) else panic("a block is left")
@@ -230,7 +230,8 @@ fn Search.next_move(self, position: Position, tried: Move?) -> Move? {
     first_kind = 0
   }
 
-  if blend != position.here.blend or @would_waste(position.here) { return none }
+  is_empty_past_kept = blend != position.here.blend
+  if is_empty_past_kept or @would_waste(position.here) { return none }
   Move { before: position, block: none, part: 0 }
 }
 

@@ -35,16 +35,40 @@ expect_text out 'Used 80,000 of 80,000 slots, which is the fewest possible.'
 sed -n '/^producer/,/^$/p' out | grep '^  ' > producer_map
 sed -n '/^consumer/,$p' out | grep '^  ' > consumer_map
 cmp producer_map consumer_map
+cp out first_maps
 
 expect_exit 1 --slots 79999 producer consumer
 expect_text err 'the values need at least 80,000 slots'
 [ ! -s out ]
+
+# Every other round gets new names. The rest keep their lines, and the new ones fill the gaps.
+sed 's/^\([a-g][0-9]*[02468]\) /\1_new /' outputs > renamed
+declare_all < renamed
+expect_exit 0 --slots 80000 --keep first_maps producer consumer
+expect_text out 'Used 80,000 of 80,000 slots, which is the fewest with the kept places.'
+expect_text out 'Rebuild p, c.'
+old_lines() { grep -E '^  [a-g][0-9]*[13579][ .[]' "$1" | tr -s ' '; }
+old_lines first_maps > before
+old_lines out > after
+[ -s before ]
+cmp before after
+
+# Ten thousand arrays have each grown over all of the others, which takes no more time or memory.
+sed 's/\[3\]/[2147483647]/' renamed | declare_all
+expect_exit 1 --slots 80000 --keep first_maps producer consumer
+expect_text err "Splitting more values wouldn't be enough."
 
 echo 'a vec3[100000]' | declare_all
 expect_exit 1 --slots 75000 producer consumer
 expect_text err 'They would fit with `split` on a.'
 echo 'a vec3[100000] split' | declare_all
 expect_exit 0 --slots 75000 producer consumer
+
+# The earlier maps can come from a pipe.
+sed -n '/^producer/,$p' out > first_maps
+cat first_maps | expect_exit 0 --slots 75000 --keep /dev/stdin producer consumer
+expect_text out 'No stage needs rebuilding.'
+sed -n '/^producer/,$p' out | cmp - first_maps
 
 # Thousands of values have to be split, which is too many to try leaving out each in turn.
 awk 'BEGIN { for (i = 0; i < 40000; i++) print "a" i " vec3" }' | declare_all

@@ -15,13 +15,13 @@ that only its stage reads would be removed. **Naming the files is safer.**
 
 `--slots N` is the size of the grid (16 by default). `--steps N` is how many moves a search may take
 back (a million by default), and each blending mode gets up to three searches. Finding splits to
-suggest takes further searches.
+suggest takes further searches. `--keep FILE` keeps values where an earlier run put them.
 
 | Exit code | Meaning |
 |-|-|
 | 0 | The maps are on standard output. |
 | 1 | The values can't fit. Standard error says why, and which splits would help. |
-| 2 | There's a mistake in the input or the options. |
+| 2 | There's a mistake in the input, the earlier maps or the options. |
 | 3 | The search ran out of steps, and the values may or may not fit. |
 | 4 | The maps couldn't be written. |
 
@@ -91,12 +91,78 @@ That input gives these. A slot's parts are x, y, z and w, and `i` stands for any
       decal_uv     slot[4].xy       noperspective
 
 A place depends on all of the stages and on `--steps`. So run it once over the whole set, and build
-each stage from that run's maps.
+each stage from that run's maps. After a change, either rebuild them all or use `--keep`.
+
+## Keeping the places of an earlier run
+
+Give `--keep` what an earlier run printed, with or without `--keep`. Say that the maps above are in
+old.maps, and that skin now has `out ink vec4`, which outline reads. A fresh packing would move every
+value, but this moves none:
+
+    tmp/main --keep old.maps stages.pack > new.maps
+
+    Used 6 of 16 slots, which is the fewest with the kept places.
+    Removed debug, which nobody reads.
+    Merged decal_uv = uv.
+    Split tint.
+    Rebuild skin, outline.
+
+    producer skin
+      bones[i][0]  slot[0+2*i].xyz  smooth
+      bones[i][1]  slot[1+2*i].xyz  smooth
+      decal_uv     slot[4].xy       noperspective
+      ink          slot[5].xyzw     smooth
+      tint.x       slot[0].w        smooth
+      tint.y       slot[1].w        smooth
+      tint.z       slot[2].w        smooth
+      uv           slot[4].xy       noperspective
+
+    consumer lit
+      bones[i][0]  slot[0+2*i].xyz  smooth
+      bones[i][1]  slot[1+2*i].xyz  smooth
+      tint.x       slot[0].w        smooth
+      tint.y       slot[1].w        smooth
+      tint.z       slot[2].w        smooth
+      uv           slot[4].xy       noperspective
+
+    consumer outline
+      decal_uv     slot[4].xy       noperspective
+      ink          slot[5].xyzw     smooth
+
+So lit still works as it was built. **A stage whose own declarations changed needs rebuilding
+anyway,** even if it isn't listed, since the maps don't show every change of type. Keep new.maps for
+the next run. Don't send the output straight to old.maps, which the shell would empty first.
+
+Each number of a value that's still passed stays where it was, even if it was split, unless:
+- The maps show that its blending mode, rows, columns or array length changed.
+- It's split and that's no longer permitted, or it's now indexed and doesn't lie back to back.
+- `same` lines changed, so that two names can't both stay. In order of name, each stays if it can.
+- It was an indexed array, whose length the maps don't give, and has no room at today's length. It
+  never pushes out another value.
+
+The other values go around the kept ones, in free parts of a slot with their own blending mode or in
+any empty slot. Slots are counted up to the last one in use. The blending modes are searched together.
+
+| Line above the maps | What it means |
+|-|-|
+| `A fresh packing would use N.` | A run without `--keep` would take fewer slots. |
+| `Moved NAME.` | It was passed and still is, but wasn't kept. |
+| `Dropped NAME.` | That stage is no longer declared. |
+| `Rebuild skin, lit.` | Each is new, has gained or lost a value, or has one that moved. |
+| `No stage needs rebuilding.` | There's no such stage. |
+
+A kept value never moves to make room. A shortage marks the values that are kept, and says
+`They would fit without --keep.` if they would.
+
+In the earlier maps, the lines above the first map, the padding and the line endings don't matter.
+They're refused if they lack the producer's map or have no consumer's, or have a line that no run
+would print, a gap in a value, values that partly overlap, a slot that mixes blending modes, or a
+consumer that disagrees with the producer. Mistakes in the declarations are reported first.
 
 ## What's proved, checked and tested
 
 **Proved,** for all declarations that it accepts:
-- A stage was read from every file that was named. That the command hands each file to the reader, and
+- A stage was read from every file of declarations that was named. That the command hands each file to the reader, and
   prints a map for each stage, is only tested.
 - An output is passed if a consumer reads it, and only then.
 - Two outputs that are passed share a place if `same` lines tie them together, directly or through
@@ -110,14 +176,19 @@ each stage from that run's maps.
 - Counting never asks for more slots than a set of blocks needs, however they're arranged. A block is
   a piece of a value that has to stay together. This proof stops at the blocks of one blending mode:
   cutting the values into blocks and adding up the modes are only tested.
+- With `--keep`, a stage is listed for rebuilding just if it's new, has gained or lost a value, or
+  has one that's listed as moved. That's by the earlier maps as they were read, and reading them is
+  only tested.
 
-**Checked on every run,** before anything is printed. The search isn't proved to keep these rules.
-But a check is proved to stop any packing that breaks one, and the slots, strides and parts in the
-maps' lines are proved to keep them after that:
+**Checked on every run,** with or without `--keep`, before anything is printed. The search isn't
+proved to keep these rules. But a check is proved to stop any packing that breaks one, and the slots,
+strides and parts in the maps' lines are proved to keep them after that:
 - Every number of every packed value has one part to itself, inside the grid.
 - Values with different blending modes never share a slot.
 - An indexed array is equally spaced.
 - No vector or matrix is split without permission.
+- A value that was passed and still is, and that isn't listed as moved, has the blending mode, slots
+  and parts that were read for it from the earlier maps.
 
 **Only tested,** mostly by running the command on drawn pipelines with every kind of value and
 blending mode:
@@ -134,6 +205,12 @@ blending mode:
 - That suggested splits work, that none of them could be left out, and that "Splitting more values
   wouldn't be enough" is true. Each suggestion is also packed before it's printed.
 - That neither the order of the declarations nor `--slots` affects any place.
+- With `--keep`: reading the earlier maps, and refusing bad ones. That a value moves only for one of
+  the reasons above. That a stage which isn't listed has the same places, and what's said of dropped
+  stages and a fresh packing. Tests change drawn pipelines again and again, keeping each run's places.
+- With `--keep`: that "the fewest with the kept places" and a shortage's numbers and advice are true,
+  and that each new split saves a slot. Neither the search around the kept values nor its counting is
+  proved. Tests compare them with a brute-force search on up to six blocks of more than one part.
 
 ## The code
 
@@ -141,8 +218,12 @@ blending mode:
 |-|-|
 | value, pipeline | Read the declarations |
 | link | Matches inputs with outputs, removes and merges |
+| entry, earlier | Read the earlier maps |
+| reuse, keep | Decide which values stay |
 | pack, split, piece | Cut values into pieces, and decide which to split |
 | blocks, strip, skyline | Bound and search for an arrangement of rectangles |
+| floor, demand, gaps | Bound and search for one around the kept values |
+| changes | Checks the kept places, and lists what moved and what to rebuild |
 | layout | States the rules, and checks a packing against them |
 | line | Works out what each line of a map says, and proves the rules of the lines |
 | maps, report, explain, align | Write the maps, or explain a shortage |

@@ -162,8 +162,8 @@ consumer that disagrees with the producer. Mistakes in the declarations are repo
 ## What's proved, checked and tested
 
 **Proved,** for all declarations that it accepts:
-- A stage was read from every file of declarations that was named. That the command hands each file to the reader, and
-  prints a map for each stage, is only tested.
+- A stage was read from every file of declarations that was named. That the command hands each file
+  to the reader, and prints a map for each stage, is only tested.
 - An output is passed if a consumer reads it, and only then.
 - Two outputs that are passed share a place if `same` lines tie them together, directly or through
   others, and only then.

@@ -1,12 +1,10 @@
 # Notes
 
 ## Open questions about the spec
-1. With `--keep`, does the end of the grid count against "room" for an array that was indexed? I took
-   it that it doesn't, since `--slots` never decides where a value goes. So an array that has grown
-   past the last slot stays, and that's a shortage.
-2. Should earlier maps be refused if the producer has a value that none of their consumers reads, as
-   when the file was cut off between two consumers? They're accepted. A stage that's missing from
-   them counts as new, so it's listed for rebuilding.
+1. With `--keep`, what should happen to a value whose earlier place is now reserved? It can't stay,
+   so I took it that it moves, like any value whose place now breaks a rule. It's listed as moved,
+   and its stages for rebuilding. The other choice is a shortage, as for a kept value past the end
+   of the grid, but no `--slots` could cure that one.
 
 ## Rules that must always hold
 1. Every consumer finds each value that it reads exactly where the producer puts it.
@@ -24,7 +22,8 @@
     where it did.
 11. A stage whose declarations haven't changed, and that isn't listed for rebuilding, works as it was
     built with stages that are built from the new maps.
-12. All of these rules hold with `--keep`, whatever is in its file.
+12. No value lies in a reserved slot, or past the last slot of the grid.
+13. All of these rules hold with `--keep`, whatever is in its file.
 
 ## Other rules that a user would notice
 - It takes as few slots as it can, even if there are more. `--slots` decides only whether the values
@@ -53,9 +52,11 @@
 - Only arrays can be `indexed`. A matrix whose columns are picked at run time shouldn't be `split`.
 - The splits that a shortage suggests are enough to fit, and none of them could be left out. A
   different list may be shorter. If the steps run out, the list still works, but may name more than
-  it has to. Trying to leave out a value costs a step for each slot, as well as its search.
+  it has to. Trying to leave out a value costs a step for each slot that isn't reserved, as well as
+  its search.
 - Columns are lined up, except that a name of more than 80 characters sticks out of its column.
 - If counting alone shows a shortage, there's no search, and the message says "at least".
+- In a shortage, or when the search runs out of steps, the `Reserved` line is the message's second.
 - There has to be one producer and at least one consumer, each with a name of its own. A file begins
   with a stage, and doesn't continue the one before.
 - The first mistake in reading is reported, in the order of the files and their lines. That a file
@@ -64,7 +65,7 @@
 - Only one byte-order mark is skipped on a line, and only before any indent.
 - An array's length is a decimal number. A leading zero is refused, since GLSL means octal by it.
 - An array's length and `--slots` go up to 2,147,483,647, as a shader's indexes do. Memory grows with
-  the slots, up to the last one that's used.
+  the slots, from the first that isn't reserved to the last one that's used.
 
 ### With `--keep`
 - If the pieces of a split value happen to lie together, it's kept even if `split` is taken away, and
@@ -75,7 +76,12 @@
 - If an array that was indexed now reaches the earlier place of another value that could stay, it
   has plainly grown. It then comes after all the others, whatever its name, and only stays if that
   place was given up. Of several such arrays, the one that starts at the latest slot goes first.
-- A kept value past the end of the grid is a shortage, and doesn't move.
+- A kept value past the end of the grid is a shortage, and doesn't move. So is an indexed array that
+  has grown past the last slot.
+- A value moves as a whole if any of it lay in a slot that's now reserved. The others keep their slot
+  numbers, whatever `--reserve` was or is. Slots that are no longer reserved are empty like any other.
+- Earlier maps are accepted even if they have a value that no consumer reads, as when the file was
+  cut off between two consumers. A stage that's missing from them is new.
 - A stage that has changed between producer and consumer is new, and isn't listed as dropped.
 - Permitting a split can bring a value back to its earlier place, which may help or hurt. Suggested
   splits, and "Splitting more values wouldn't be enough", allow for that.

@@ -342,3 +342,25 @@ test "a value that has changed is listed as moved, even if it lands in the same 
       .ends_with("\nMoved pos.\nRebuild skin, lit.")
   })
 }
+
+test "an indexed array that grows past the last slot is a shortage, and doesn't move"
+    with scenarios {
+  with_tool(() => {
+    lights = "lights[i] slot[2+i].xyzw smooth"
+    stages = "producer skin; out lights vec4[3]; consumer lit; in lights vec4[3] indexed"
+    result = run_keeping("producer skin\n{lights}\nconsumer lit\n{lights}", stages, "--slots 4")
+    expect result.exit_code == 1 and result.stdout == ""
+    expect result.stderr.contains("at least 5 slots, because lights reaches slot[4].\n")
+  })
+}
+
+test "earlier maps may have a value that no consumer reads, and it's kept" with scenarios {
+  with_tool(() => {
+    maps = "producer skin\npos slot[1].xyzw smooth\nconsumer shadow"
+    expect above_the_maps(maps, "{one_value}; consumer shadow") == """
+      Used 2 of 16 slots, which is the fewest with the kept places.
+      A fresh packing would use 1.
+      Rebuild lit.
+      """
+  })
+}

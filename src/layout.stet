@@ -4,10 +4,11 @@ import ./link { Varying }
 import ./piece { Component, Piece, Placement }
 import ./value { Blend, ValueType, parts_per_slot }
 
-// `placements[v]` has the pieces of `varyings[v]`.
+// `placements[v]` has the pieces of `varyings[v]`. `slots` includes the first `reserved` ones.
 pub type Layout {
   pub readonly varyings: List<Varying>,
   pub readonly placements: List<List<Placement>>,
+  pub readonly reserved: Size,
   pub readonly slots: Size,
 }
   claim @placements.size == @varyings.size
@@ -18,6 +19,11 @@ pub type Layout {
   claim every pieces in @placements {
     every placement in pieces { placement.end_slot() <= @slots and placement.end_part() <= 4 }
   }
+  // The reserved slots are left alone, and are counted even if there's no value.
+  claim every pieces in @placements {
+    every placement in pieces { placement.slot >= @reserved }
+  }
+  claim @reserved <= @slots
   // Nothing is overwritten, and no slot has two blending modes.
   claim shares_slots_safely(@varyings, @placements)
   // A piece has nothing that its value doesn't. A map can only name one element or all of them, so
@@ -79,8 +85,10 @@ spec fn can_coexist(a: Placement, a_blend: Blend, b: Placement, b_blend: Blend) 
   }
 }
 
-fn is_in_grid(placement: Placement, slots: Size) -> Bool {
-  placement.end_slot() <= slots and placement.end_part() <= parts_per_slot
+fn is_in_grid(placement: Placement, reserved: Size, slots: Int) -> Bool {
+  placement.slot >= reserved
+    and placement.end_slot() <= slots
+    and placement.end_part() <= parts_per_slot
 }
 
 fn is_permitted_cut(varying: Varying, piece: Piece) -> Bool {
@@ -107,22 +115,25 @@ pub fn Layout.is_split(self, index: Size) -> Bool {
 pub fn Layout.checked(
   take varyings: List<Varying>,
   take placements: List<List<Placement>>,
+  reserved: Size,
   slots: Size,
 ) -> Layout? {
-  claim if result is some(layout) { layout.varyings == old varyings and layout.slots == slots }
+  claim if result is some(layout) {
+    layout.varyings == old varyings and layout.reserved == reserved and layout.slots == slots
+  }
 
-  if placements.size != varyings.size { return none }
+  if placements.size != varyings.size or reserved > slots { return none }
   for v, varying in varyings {
     for placement in placements[v] {
-      if not is_in_grid(placement, slots) { return none }
+      if not is_in_grid(placement, reserved, slots) { return none }
       if not is_permitted_cut(varying, placement.piece) { return none }
     }
 
     if not check_components(varying.value_type, placements[v]) { return none }
   }
 
-  if not check_slots(varyings, placements, slots) { return none }
-  Layout { varyings, placements, slots }
+  if not check_slots(varyings, placements, reserved, slots) { return none }
+  Layout { varyings, placements, reserved, slots }
 }
 
 // Both checks take linear time. They write each piece's number over all that it covers, and then
@@ -205,11 +216,19 @@ fn position(value_type: ValueType, element: Int, column: Int, row: Int) -> Int {
 // A slot's blending mode, and the indexes in `placements` of the piece that's in each part.
 type Slot { blend: Blend = :flat, owners: [(Int, Int); parts_per_slot] = [(0, 0); parts_per_slot] }
 
-fn check_slots(varyings: [Varying], placements: [List<Placement>], slots: Size) -> Bool {
+// The reserved slots aren't listed, so they take no memory. `slots[0]` is the first after them.
+data Grid { reserved: Size, slots: List<Slot> }
+
+fn check_slots(
+  varyings: [Varying],
+  placements: [List<Placement>],
+  reserved: Size,
+  slots: Size,
+) -> Bool {
   require placements.size == varyings.size
   claim if result { shares_slots_safely(varyings, placements) }
 
-  grid = mark_slots(varyings, placements, slots)
+  grid = mark_slots(varyings, placements, reserved, slots)
   if not all_own(grid, varyings, placements) { return false }
 
   prove every v in 0..varyings.size {
@@ -229,13 +248,19 @@ fn check_slots(varyings: [Varying], placements: [List<Placement>], slots: Size) 
   true
 }
 
-fn mark_slots(varyings: [Varying], placements: [List<Placement>], slots: Size) -> List<Slot> {
-  var grid = List.filled(slots, Slot {})
+fn mark_slots(
+  varyings: [Varying],
+  placements: [List<Placement>],
+  reserved: Size,
+  slots: Size,
+) -> Grid {
+  var grid = Grid { reserved, slots: List.filled(slots - reserved, Slot {}) }
   for v, varying in varyings {
     for i, placement in placements[v] {
       for slot in placement.slot..placement.end_slot() {
-        grid[slot].blend = varying.blend
-        for part in placement.part..placement.end_part() { grid[slot].owners[part] = (v, i) }
+        edit marked = grid.slots[slot - reserved]
+        marked.blend = varying.blend
+        for part in placement.part..placement.end_part() { marked.owners[part] = (v, i) }
       }
     }
   }
@@ -243,7 +268,7 @@ fn mark_slots(varyings: [Varying], placements: [List<Placement>], slots: Size) -
   grid
 }
 
-fn all_own(grid: [Slot], varyings: [Varying], placements: [List<Placement>]) -> Bool {
+fn all_own(grid: Grid, varyings: [Varying], placements: [List<Placement>]) -> Bool {
   every v, varying in varyings {
     every i, placement in placements[v] { owns(grid, placement, varying.blend, (v, i)) }
   }
@@ -252,7 +277,7 @@ fn all_own(grid: [Slot], varyings: [Varying], placements: [List<Placement>]) -> 
 // Picks one placement out of `all_own`, which is nested too deeply for the prover to do that
 // itself.
 proof fn each_owns(
-  grid: [Slot],
+  grid: Grid,
   varyings: [Varying],
   placements: [List<Placement>],
   v: Size,
@@ -263,16 +288,18 @@ proof fn each_owns(
   claim owns(grid, placements[v][i], varyings[v].blend, (v, i))
 }
 
-fn owns(grid: [Slot], placement: Placement, blend: Blend, owner: (Int, Int)) -> Bool {
-  is_in_grid(placement, grid.size) and every slot in placement.slot..placement.end_slot() {
-    grid[slot].blend == blend
-      and every part in placement.part..placement.end_part() { grid[slot].owners[part] == owner }
-  }
+fn owns(grid: Grid, placement: Placement, blend: Blend, owner: (Int, Int)) -> Bool {
+  is_in_grid(placement, grid.reserved, grid.reserved + grid.slots.size)
+    and every at in placement.slot - grid.reserved..placement.end_slot() - grid.reserved {
+      grid.slots[at].blend == blend and every part in placement.part..placement.end_part() {
+        grid.slots[at].owners[part] == owner
+      }
+    }
 }
 
 // If two placements met, then the first cell that they share would have two owners.
 proof fn owners_coexist(
-  grid: [Slot],
+  grid: Grid,
   a: Placement,
   a_blend: Blend,
   a_owner: (Int, Int),

@@ -9,8 +9,8 @@ fn whole_at(varying: Varying, slot: Size, part: Size) -> Placement {
   Placement { piece: Piece.whole(varying.value_type), slot, part }
 }
 
-fn accepts(varyings: [Varying], placements: [List<Placement>]) -> Bool {
-  Layout.checked(copy varyings, copy placements, 4) is not none
+fn accepts(varyings: [Varying], placements: [List<Placement>], reserved: Size = 0) -> Bool {
+  Layout.checked(copy varyings, copy placements, reserved, 4) is not none
 }
 
 test "a value has to lie inside the grid" {
@@ -19,11 +19,22 @@ test "a value has to lie inside the grid" {
   expect accepts([matrix], [[whole_at(matrix, slot, part)]]) == (slot <= 2 and part <= 1)
 }
 
+test "a value may not lie in a reserved slot, and those have to be inside the grid too" {
+  matrix = varying("mat2x3")
+  (slot, reserved) = (each(0..5), each(0..6))
+  expect accepts([matrix], [[whole_at(matrix, slot, 0)]], reserved) == (reserved <= slot <= 2)
+  expect accepts([], [], reserved) == (reserved <= 4)
+}
+
 test "values may share a slot if they're blended alike, but never a part" {
   (blend, slot, part) = (each(Blend.smooth, Blend.smooth_centroid), each(0..4), each(0..3))
   (matrix, vector) = (varying("mat2"), varying("vec2", blend))
-  expect accepts([matrix, vector], [[whole_at(matrix, 1, 0)], [whole_at(vector, slot, part)]])
-    == (slot is 0 | 3 or (part == 2 and blend == :smooth))
+  reserved = min(each(0, 1), slot)
+  expect accepts(
+    [matrix, vector],
+    [[whole_at(matrix, 1, 0)], [whole_at(vector, slot, part)]],
+    reserved,
+  ) == (slot is 0 | 3 or (part == 2 and blend == :smooth))
 }
 
 // Places a range of a vector's rows at the start of a slot.

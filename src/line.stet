@@ -102,8 +102,9 @@ fn column_line(varying: Varying, placement: Placement, column: Int) -> Line {
   Line { element, column, rows, first, stride: columns.size }
 }
 
-// Takes a number from any line of any value, and another. Both are inside the grid, they only share
-// a slot if they're blended alike, and they only share a part if they're the same number.
+// Takes a number from any line of any value, and another. Both are inside the grid and past its
+// reserved slots, they only share a slot if they're blended alike, and they only share a part if
+// they're the same number.
 pub proof fn lines_never_clash(
   layout: Layout,
   v: Size,
@@ -117,7 +118,7 @@ pub proof fn lines_never_clash(
   require b_line.is_from(layout, w), b_line.has(layout.varyings[w], b)
 
   spec shares_slot = a_line.slot_of(a) == b_line.slot_of(b)
-  claim 0 <= a_line.slot_of(a) < layout.slots and 0 <= a_line.part_of(a) < 4
+  claim layout.reserved <= a_line.slot_of(a) < layout.slots and 0 <= a_line.part_of(a) < 4
   claim if shares_slot { layout.varyings[v].blend == layout.varyings[w].blend }
   claim (shares_slot and a_line.part_of(a) == b_line.part_of(b)) == (v == w and a == b)
 }

@@ -74,7 +74,8 @@ pub fn pack(varyings: [Varying], limits: Limits, earlier: Earlier = Earlier {}) 
   }
 
   if slots > limits.slots { fail Shortage { needs, found: slots, kept, around_kept } }
-  checked = Layout.checked(copy varyings, placements, slots) else panic("the packing broke a rule")
+  checked =
+    Layout.checked(copy varyings, placements, 0, slots) else panic("the packing broke a rule")
   Packing { layout: checked, least: max(least_slots(needs), around_kept), kept }
 }
 

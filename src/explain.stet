@@ -165,7 +165,7 @@ fn permit_enough(varyings: [Varying], limits: Limits, earlier: Earlier) -> (List
     is_certain = freest.is_certain(limits)
   }
 
-  returning = whole.filter(index => keep.could_return(varyings[index], earlier))
+  returning = whole.filter(index => keep.could_return(varyings[index], earlier, limits.reserved))
   if returning.is_empty() { fail NoRoom { is_certain } }
 
   var steps = limits.steps, withheld = Set.of(returning)
@@ -216,7 +216,7 @@ fn without_needless(
       trial[index].may_split = false
       if pack.find_room(trial, limits.slots, earlier, edit steps) != :enough {
         trial[index].may_split = true
-      } else if keep.could_return(trial[index], earlier) {
+      } else if keep.could_return(trial[index], earlier, limits.reserved) {
         is_settled = false  // Its earlier place is free now, so the others get another try.
       }
     }

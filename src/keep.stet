@@ -15,13 +15,13 @@ pub type Kept = Map<Size, Stay>
 // A name whose earlier place would do for its varying, if no other value were in the way.
 data Candidate { name: Text, owner: Size, stay: Stay }
 
-pub fn choose(varyings: [Varying], earlier: Earlier) -> Kept {
+pub fn choose(varyings: [Varying], earlier: Earlier, reserved: Size) -> Kept {
   if earlier.places.is_empty() { return Kept() }
 
   var candidates = List<Candidate>()
   for owner, varying in varyings {
     for name in varying.names {
-      place = earlier.place_of.get(name) else continue
+      place = unreserved_place(earlier, name, reserved) else continue
       placements = reuse.placements_at(earlier.places[place], varying) else continue
       candidates.push(Candidate { name, owner, stay: Stay { place, placements } })
     }
@@ -38,10 +38,16 @@ pub fn choose(varyings: [Varying], earlier: Earlier) -> Kept {
   kept
 }
 
+// The index of a name's earlier place, unless any of that is now reserved.
+fn unreserved_place(earlier: Earlier, name: Str, reserved: Size) -> Size? {
+  place = try earlier.place_of.get(name)
+  if earlier.places[place].cells.any(cell => cell.slot < reserved) { none } else { place }
+}
+
 // Whether permitting a split could bring the value back to an earlier place.
-pub fn could_return(varying: Varying, earlier: Earlier) -> Bool {
+pub fn could_return(varying: Varying, earlier: Earlier, reserved: Size) -> Bool {
   varying.names.any(name => {
-    earlier.place_of.get(name) is some(place)
+    unreserved_place(earlier, name, reserved) is some(place)
       and reuse.placements_at(earlier.places[place], varying) is none
       and reuse.placements_at(earlier.places[place], Varying {
         ..varying,

@@ -1,10 +1,10 @@
 import ./helpers { all_read, earlier_of, pipeline_of }
 
 // The names that lie where these lines put them, once the outputs and `same` lines are declared.
-fn staying(lines: Str, outputs: Str, same: Str = "") -> Text {
+fn staying(lines: Str, outputs: Str, same: Str = "", reserved: Size = 0) -> Text {
   earlier = earlier_of(lines)
   interface = link.link(pipeline_of(all_read(outputs).replace("producer p", "producer p; {same}")))
-  kept = choose(interface.varyings, earlier)
+  kept = choose(interface.varyings, earlier, reserved)
   interface.varying_of
     .filter_map((name, owner) => {
       if (try kept.get(owner)).place == earlier.place_of.get(name) { Text(name) } else { none }
@@ -63,9 +63,30 @@ test "a split array may grow into itself, and then leaves its place to others" {
   expect staying(lines, "a float[3]; b vec2[3] split") == "a"
 }
 
+test "a value doesn't stay if any of it is in a reserved slot" {
+  lines = "a[i] slot[1+i].x; b[0] slot[3].y; b[1] slot[2].y; c.x slot[4].z; c.y slot[3].z"
+  outputs = "a float[9] indexed; b float[2]; c vec2 split"
+  expect [1, 2, 3, 4].map(reserved => staying(lines, outputs, "", reserved))
+    == ["a b c", "b c", "c", ""]
+}
+
+test "a place that's partly reserved is given up to a duplicate's, or to an array that has grown" {
+  expect staying("a slot[0].x; b slot[1].x", "a float; b float", "same a b", 1) == "b"
+
+  lines = "a[i] slot[1+i].x; b[0] slot[0].x; b[1] slot[3].x"
+  expect [0, 1].map(reserved => staying(lines, "a float[3]; b float[2]", "", reserved))
+    == ["b", "a"]
+}
+
+test "no split brings a value back to a reserved slot" {
+  earlier = earlier_of("a.x slot[2].w; a.y slot[1].w")
+  reserved = each(0..4)
+  expect could_return(helpers.varyings_of("a vec2")[0], earlier, reserved) == (reserved <= 1)
+}
+
 test "the kept values end at the last slot that one of them uses" {
   varyings = helpers.varyings_of("a mat2; b float[5] indexed")
   earlier = earlier_of("a[0] slot[7].xy; a[1] slot[8].xy; b[i] slot[5+i].w; c slot[20].x")
-  expect end_of(choose(varyings, earlier)) == 10
-  expect end_of(choose(varyings, Earlier {})) == 0
+  expect end_of(choose(varyings, earlier, 0)) == 10
+  expect end_of(choose(varyings, Earlier {}, 0)) == 0
 }

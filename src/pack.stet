@@ -12,8 +12,9 @@ import ./split { Item, Plan }
 import ./strip
 import ./value { Blend }
 
-// `steps` is how many moves each search may take back.
-pub data Limits { slots: Size, steps: Size }
+// `steps` is how many moves each search may take back. `slots` is the whole grid, and no value may
+// lie in the first `reserved` of them.
+pub data Limits { slots: Size, steps: Size, reserved: Size = 0 }
 
 // No layout with the kept places has fewer slots than `least`.
 pub data Packing { layout: Layout, least: Size, kept: Kept }
@@ -47,7 +48,7 @@ pub fn pack(varyings: [Varying], limits: Limits, earlier: Earlier = Earlier {}) 
 
   // This only counts blocks, so a huge array is turned away before its elements are listed.
   var needs = estimate_needs(varyings)
-  kept = keep.choose(varyings, earlier)
+  kept = keep.choose(varyings, earlier, limits.reserved)
   var around_kept = keep.end_of(kept)
   if max(least_slots(needs), around_kept) > limits.slots {
     fail Shortage { needs, found: none, kept, around_kept }
@@ -85,7 +86,7 @@ pub fn find_room(varyings: [Varying], slots: Size, earlier: Earlier, edit steps:
   needs = estimate_needs(varyings)
   if least_slots(needs) > slots { return :too_little }
 
-  kept = keep.choose(varyings, earlier)
+  kept = keep.choose(varyings, earlier, 0)
   if keep.end_of(kept) > slots { return :too_little }
   if not kept.is_empty() {
     blocks = finest_blocks(varyings, not_kept(varyings, kept))

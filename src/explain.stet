@@ -32,7 +32,7 @@ pub fn explain(
 
   text.add("\n")
   if shortage.needs.size > 1 { text.add("\nDifferent blending modes can't share a slot.") }
-  if shortage.around_kept > pack.least_slots(shortage.needs) {
+  if shortage.around_kept > pack.least_slots(shortage.needs, limits.reserved) {
     text.add("\nWith the kept places they need at least {slots(shortage.around_kept)}, ")
     text.add("because {kept_reason(shortage, varyings)}.")
   }
@@ -169,15 +169,14 @@ fn permit_enough(varyings: [Varying], limits: Limits, earlier: Earlier) -> (List
   if returning.is_empty() { fail NoRoom { is_certain } }
 
   var steps = limits.steps, withheld = Set.of(returning)
-  if pack.find_room(permitting(varyings, whole), limits.slots, Earlier {}, edit steps)
-      == :too_little {
+  if pack.find_room(permitting(varyings, whole), limits, Earlier {}, edit steps) == :too_little {
     fail NoRoom { is_certain: true }
   }
 
   loop {
     permitted = whole.filter(index => not withheld.has(index))
     trial = permitting(varyings, permitted)
-    room = pack.find_room(trial, limits.slots, earlier, edit steps)
+    room = pack.find_room(trial, limits, earlier, edit steps)
     if room == :enough {
       packing = pack.pack(trial, limits, earlier) catch _ { fail NoRoom { is_certain: false } }
       return (permitted, packing)
@@ -192,14 +191,14 @@ fn permit_enough(varyings: [Varying], limits: Limits, earlier: Earlier) -> (List
     }
 
     if withheld.is_empty() { fail NoRoom { is_certain } }
-    if steps < limits.slots + varyings.size { fail NoRoom { is_certain: false } }
-    steps -= limits.slots + varyings.size
+    if steps < limits.unreserved() + varyings.size { fail NoRoom { is_certain: false } }
+    steps -= limits.unreserved() + varyings.size
   }
 }
 
 // Leaves out each of the `enough` values that the rest fit without splitting, from the last to the
-// first. The tries share one search's steps. Each also pays a step for every slot, since it may
-// fill them all, so a very long list doesn't take quadratic time.
+// first. The tries share one search's steps. Each also pays a step for every unreserved slot,
+// since it may fill them all, so a very long list doesn't take quadratic time.
 fn without_needless(
   varyings: [Varying],
   enough: [Int],
@@ -211,10 +210,10 @@ fn without_needless(
     is_settled = true
     for index in reverse enough {
       if not trial[index].may_split { continue }
-      if steps < limits.slots { break }
-      steps -= limits.slots
+      if steps < limits.unreserved() { break }
+      steps -= limits.unreserved()
       trial[index].may_split = false
-      if pack.find_room(trial, limits.slots, earlier, edit steps) != :enough {
+      if pack.find_room(trial, limits, earlier, edit steps) != :enough {
         trial[index].may_split = true
       } else if keep.could_return(trial[index], earlier, limits.reserved) {
         is_settled = false  // Its earlier place is free now, so the others get another try.

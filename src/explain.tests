@@ -5,10 +5,11 @@ fn explanation(
   slots: Size,
   steps: Size = 100_000,
   earlier: Earlier = Earlier {},
+  reserved: Size = 0,
 ) -> Text {
   stages = pipeline_of(all_read(outputs))
   varyings = link.link(stages).varyings
-  limits = Limits { slots, steps }
+  limits = Limits { slots, steps, reserved }
   _ = pack.pack(varyings, limits, earlier) catch shortage {
     return explain(shortage, varyings, stages.consumers, limits, earlier)
   }
@@ -128,4 +129,23 @@ test "it may take one value back to its place, and not another" {
   expect explanation(outputs, 3, earlier: earlier).ends_with("`split` on {near}.")
   expect explanation(outputs, 3, steps: 0, earlier: earlier)
     .ends_with("whether more splitting would help.")
+}
+
+test "the suggested splits fit beside the reserved slots, however many those are" {
+  reserved = each(1, 2_000_000_000)
+  expect explanation("a vec2; b mat2; c mat3; d mat3", reserved + 7, reserved: reserved)
+    .ends_with("They would fit with `split` on b.")
+  expect explanation("a vec3; b vec3", reserved + 1, reserved: reserved)
+    .ends_with("Splitting more values wouldn't be enough.")
+}
+
+test "the reserved slots count toward what the kept places need, but aren't blamed on them" {
+  earlier = earlier_of("a slot[2].xy; c slot[3].xy")
+  expect explanation("a vec2; c vec2; tint vec4", 4, earlier: earlier, reserved: 2).ends_with("""
+    With the kept places they need at least 5 slots, because the search ruled out every arrangement in 4 slots.
+    They would fit with `split` on tint.
+    They would fit without --keep.
+    """)
+  expect not explanation("a vec2; c vec2; tint mat4", 4, earlier: earlier, reserved: 2)
+    .contains("kept places")
 }

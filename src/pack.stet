@@ -1,6 +1,6 @@
 // Packs varyings into slots. Blending modes can't share a slot, so each mode is packed by itself,
 // into a run of slots of its own. But if any value is kept, the others are packed together, around
-// it.
+// it. The searches never see the reserved slots, and count from the first one after them.
 import ./blocks { Blocks, Bound, Shape, Spot, Total }
 import ./earlier { Earlier }
 import ./floor { Floor }
@@ -24,13 +24,18 @@ pub data Need { blend: Blend, members: List<Size>, bound: Bound }
 
 // `found` is the fewest slots that the search reached, or none if the bounds alone were too high.
 // `needs` take no account of where the kept values lie, and `around_kept` is a bound that does.
-pub data Shortage { needs: List<Need>, found: Size?, kept: Kept, around_kept: Size }
+// `found` and `around_kept` count from the start of the grid, so they include the reserved slots.
+pub data Shortage { needs: List<Need>, reserved: Size, found: Size?, kept: Kept, around_kept: Size }
 
 pub type Room = enough | too_little | unknown
 
-pub fn least_slots(needs: [Need]) -> Total { needs.sum(need => need.bound.slots) }
+pub fn Limits.unreserved(self) -> Size { @slots - @reserved }
 
-pub fn Shortage.least(self) -> Total { max(least_slots(@needs), @around_kept) }
+pub fn least_slots(needs: [Need], reserved: Size) -> Total {
+  reserved + needs.sum(need => need.bound.slots)
+}
+
+pub fn Shortage.least(self) -> Total { max(least_slots(@needs, @reserved), @around_kept) }
 
 // If it isn't certain, a longer search might find a packing.
 pub fn Shortage.is_certain(self, limits: Limits) -> Bool { @least() > limits.slots }
@@ -43,18 +48,22 @@ pub fn finest_shape(varying: Varying) -> Shape {
 
 pub fn pack(varyings: [Varying], limits: Limits, earlier: Earlier = Earlier {}) -> Packing {
   claim if succeeds {
-    result.layout.varyings == varyings and result.layout.slots <= limits.slots
+    result.layout.varyings == varyings
+      and result.layout.reserved == limits.reserved
+      and result.layout.slots <= limits.slots
   }
+
+  reserved = limits.reserved
 
   // This only counts blocks, so a huge array is turned away before its elements are listed.
   var needs = estimate_needs(varyings)
-  kept = keep.choose(varyings, earlier, limits.reserved)
+  kept = keep.choose(varyings, earlier, reserved)
   var around_kept = keep.end_of(kept)
-  if max(least_slots(needs), around_kept) > limits.slots {
-    fail Shortage { needs, found: none, kept, around_kept }
+  if max(least_slots(needs, reserved), around_kept) > limits.slots {
+    fail Shortage { needs, reserved, found: none, kept, around_kept }
   }
 
-  var placements = List.filled(varyings.size, List<Placement>()), slots: Size = 0
+  var placements = List.filled(varyings.size, List<Placement>()), slots = reserved
   if kept.is_empty() {
     for edit need in needs {
       items = need.members.flat_map(owner => whole_items(varyings[owner], owner))
@@ -69,35 +78,40 @@ pub fn pack(varyings: [Varying], limits: Limits, earlier: Earlier = Earlier {}) 
     }
 
     items = not_kept(varyings, kept).flat_map(owner => whole_items(varyings[owner], owner))
-    plan = split.plan(items, limits.steps, floor_of(varyings, kept))
-    place(plan, 0, edit placements)
-    (slots, around_kept) = (plan.arrangement.slots, plan.bound.slots)
+    plan = split.plan(items, limits.steps, floor_of(varyings, kept, reserved))
+    place(plan, reserved, edit placements)
+    (slots, around_kept) = (reserved + plan.arrangement.slots, reserved + plan.bound.slots)
   }
 
-  if slots > limits.slots { fail Shortage { needs, found: slots, kept, around_kept } }
-  checked =
-    Layout.checked(copy varyings, placements, 0, slots) else panic("the packing broke a rule")
-  Packing { layout: checked, least: max(least_slots(needs), around_kept), kept }
+  if slots > limits.slots {
+    fail Shortage { needs, reserved, found: slots, kept, around_kept }
+  }
+
+  checked = Layout.checked(copy varyings, placements, reserved, slots)
+    else panic("the packing broke a rule")
+  Packing { layout: checked, least: max(least_slots(needs, reserved), around_kept), kept }
 }
 
 // Whether a search finds room for the varyings. It's quicker than packing them, since it doesn't
-// decide which to split or where they go.
-pub fn find_room(varyings: [Varying], slots: Size, earlier: Earlier, edit steps: Size) -> Room {
+// decide which to split or where they go. It spends `steps`, and not those of the limits.
+pub fn find_room(varyings: [Varying], limits: Limits, earlier: Earlier, edit steps: Size) -> Room {
+  Limits { slots, reserved, .. } = limits
   needs = estimate_needs(varyings)
-  if least_slots(needs) > slots { return :too_little }
+  if least_slots(needs, reserved) > slots { return :too_little }
 
-  kept = keep.choose(varyings, earlier, 0)
+  kept = keep.choose(varyings, earlier, reserved)
   if keep.end_of(kept) > slots { return :too_little }
   if not kept.is_empty() {
     blocks = finest_blocks(varyings, not_kept(varyings, kept))
-    return match strip.fit(blocks, slots, edit steps, floor_of(varyings, kept)) {
+    floor = floor_of(varyings, kept, reserved)
+    return match strip.fit(blocks, limits.unreserved(), edit steps, floor) {
       :found(_) => :enough
       :impossible => :too_little
       :gave_up => :unknown
     }
   }
 
-  var used = 0, least = 0
+  var used: Int = reserved, least: Int = reserved
   for need in needs {
     best = strip.shortest(finest_blocks(varyings, need.members), edit steps)
     used += best.arrangement.slots
@@ -111,11 +125,11 @@ fn not_kept(varyings: [Varying], kept: Kept) -> List<Size> {
   List.filled_by(varyings.size, owner => Size(owner)).filter(owner => not kept.has(owner))
 }
 
-fn floor_of(varyings: [Varying], kept: Kept) -> Floor {
+fn floor_of(varyings: [Varying], kept: Kept, reserved: Size) -> Floor {
   var spots = List<Spot>()
   for owner, stay in kept {
     for Placement { piece, slot, part } in stay.placements {
-      spots.push(Spot { shape: piece.shape(varyings[owner].blend), slot, part })
+      spots.push(Spot { shape: piece.shape(varyings[owner].blend), slot: slot - reserved, part })
     }
   }
 

@@ -60,7 +60,7 @@ test "counting is exact for more of the longest arrays than memory could hold" {
   }
 
   need = Need { blend: :smooth, members: [], bound: blocks.lower_bound() }
-  expect least_slots([need]) == batches * per_batch * 4 * 2_147_483_647
+  expect least_slots([need], 0) == batches * per_batch * 4 * 2_147_483_647
 }
 
 test "no values need no slots" {
@@ -109,13 +109,13 @@ test "an indexed array is split lengthwise" {
   expect slots_for("a float[8] indexed split") == 8
 }
 
-fn packed_around(lines: Str, outputs: Str, slots: Size = 16) -> Packing {
-  pack(varyings_of(outputs), Limits { slots, steps: 100_000 }, earlier_of(lines))
+fn packed_around(lines: Str, outputs: Str, slots: Size = 16, reserved: Size = 0) -> Packing {
+  pack(varyings_of(outputs), Limits { slots, steps: 100_000, reserved }, earlier_of(lines))
 }
 
 // The slot and part of each piece, for each value.
-fn corners(lines: Str, outputs: Str) -> List<List<(Int, Int)>> {
-  packing = packed_around(lines, outputs)
+fn corners(lines: Str, outputs: Str, reserved: Size = 0) -> List<List<(Int, Int)>> {
+  packing = packed_around(lines, outputs, reserved: reserved)
   expect packing.least == packing.layout.slots
   packing.layout.placements.map(pieces => pieces.map(each => (Int(each.slot), Int(each.part))))
 }
@@ -160,4 +160,20 @@ test "a kept value far past the grid is a shortage, and takes no memory" {
     around_kept: 2_147_483_647,
     ..,
   }
+}
+
+test "values start after the reserved slots, which count as used" {
+  limits = Limits { slots: 5, steps: 0, reserved: 3 }
+  layout = pack(varyings_of("a vec4; b int"), limits).layout
+  expect layout.slots == 5 and layout.placements.map(pieces => pieces[0].slot) == [3, 4]
+  expect pack([], limits).layout.slots == 3
+  expect pack(varyings_of("a mat3"), limits) fails Shortage { found: none, .. }
+}
+
+test "kept values have the same slot numbers beside reserved slots, and the others go between" {
+  (lines, outputs) = ("a slot[0].x; b slot[3].xyzw", "a float; b vec4")
+  expect corners(lines, outputs, 2) == [[(2, 0)], [(3, 0)]]
+  expect corners(lines, outputs, 3) == [[(4, 0)], [(3, 0)]]
+  expect corners(lines, outputs, 4) == [[(5, 0)], [(4, 0)]]
+  expect packed_around(lines, outputs, slots: 4, reserved: 3) fails Shortage { .. }
 }

@@ -6,6 +6,7 @@ import ./keep { Kept }
 import ./link { Varying }
 import ./pack { Limits, Need, Packing, Shortage }
 import ./pipeline { Stage }
+import ./report
 import ./value { parts_per_slot }
 
 pub fn explain(
@@ -21,6 +22,7 @@ pub fn explain(
   }
 
   var text = headline(shortage, limits)
+  if report.reserved_line(limits) is some(line) { text.add("\n{line}") }
   for need in shortage.needs {
     members = need.members.map(index => varyings[index])
     text.add("\n\n{need.blend.word} needs at least {slots(need.bound.slots)}, ")

@@ -364,3 +364,48 @@ test "earlier maps may have a value that no consumer reads, and it's kept" with 
       """
   })
 }
+
+test "a value in a slot that's now reserved moves, and the others stay" with scenarios {
+  maps = """
+    Used 5 of 16 slots, which is the fewest with the kept places.
+    Reserved 1 slot.
+
+    producer skin
+      color  slot[1].xyzw  smooth
+      pos    slot[4].xyzw  smooth
+
+    consumer lit
+      color  slot[1].xyzw  smooth
+
+    consumer shadow
+      pos    slot[4].xyzw  smooth
+
+    """
+  stages = "producer skin; out color vec4; out pos vec4; out debug vec4; "
+    + "consumer lit; in color vec4; consumer shadow; in pos vec4"
+  stdout = """
+    Used 5 of 16 slots, which is the fewest with the kept places.
+    A fresh packing would use 4.
+    Reserved 2 slots.
+    Removed debug, which nobody reads.
+    Moved color.
+    Rebuild skin, lit.
+
+    producer skin
+      color  slot[2].xyzw  smooth
+      pos    slot[4].xyzw  smooth
+
+    consumer lit
+      color  slot[2].xyzw  smooth
+
+    consumer shadow
+      pos    slot[4].xyzw  smooth
+
+    """
+  with_tool(() => {
+    expect run_keeping(maps, stages, "--reserve 2") == CommandResult { stdout }
+    expect run_keeping(maps, stages, each("--reserve 1", "")).stdout.ends_with(
+      "\nNo stage needs rebuilding.\n\n{maps.split_text("\n\n").list()[1..].join("\n\n")}"
+    )
+  })
+}

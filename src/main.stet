@@ -1,4 +1,4 @@
-// slotpack [--slots N] [--steps N] [--keep FILE] [FILE...]
+// slotpack [--slots N] [--reserve N] [--steps N] [--keep FILE] [FILE...]
 //
 // Reads the declarations of a producer and its consumers, and prints where each value goes.
 import cli
@@ -20,9 +20,10 @@ type SlotCount = Int where 0 <= it <= max_length
 data Options {
   files: List<cli.File>,
   slots: SlotCount = 16,    // how many slots there are
+  reserve: SlotCount = 0,   // leave the first N of those slots to the renderer
   steps: Size = 1_000_000,  // how many moves each search may take back
   keep: cli.File?,          // keep values where they lie in FILE, which an earlier run printed
-}
+} where reserve <= slots, "--reserve can't be more than --slots"
 
 Options is cli.Cli { files as "FILE", keep as "--keep FILE" }
 
@@ -46,7 +47,7 @@ fn main() -> u8 {
     before = earlier.parse(maps) catch e { return complain(:bad_input, e.text()) }
   }
 
-  limits = Limits { slots: options.slots, steps: options.steps }
+  limits = Limits { slots: options.slots, steps: options.steps, reserved: options.reserve }
   packing = pack.pack(interface.varyings, limits, before) catch shortage {
     explanation = explain.explain(shortage, interface.varyings, stages.consumers, limits, before)
     io.print_error("slotpack: {explanation}")

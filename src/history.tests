@@ -14,8 +14,8 @@ const plenty = 1_000_000
 // The slot and part of each number of a value, by element, then column, then row.
 type Cells = List<(Int, Int)>
 
-// Some declarations, and what was printed for them.
-data Run { outputs: List<Output>, text: Text }
+// Some declarations, and what was printed for them with so many slots reserved.
+data Run { outputs: List<Output>, text: Text, reserved: Int = 0 }
 
 fn Run.passed(self, name: Str) -> read Output? {
   @outputs.first_where(each => each.name == name and each.is_read())
@@ -87,11 +87,11 @@ fn lines_after(text: Str, start: Str) -> List<Text> {
 }
 
 // Runs the command, and counts how often it has met each kind of case.
-type Checker { rng: random.Rng, before: Run, seen: Map<Text, Int> = Map() }
+type Checker { rng: random.Rng, before: Run, reserved: Int = 0, seen: Map<Text, Int> = Map() }
 
 fn Checker.run(edit self, outputs: [Output], options: Str) -> CommandResult {
   write_file("old", @before.text)
-  run_command(options, input: input_for(outputs, edit @rng))
+  run_command("--reserve {@reserved} {options}", input: input_for(outputs, edit @rng))
 }
 
 // Checks that each value is where it was or else is listed as moved, and has one of the ticket's
@@ -123,6 +123,8 @@ fn Checker.check_kept(edit self, now: Run) -> List<Output> {
     if not moved.has(output.name) {
       @seen.increment(if has_grown { "grown and kept" } else { "kept" })
       expect now.cells(output) == cells
+    } else if cells.any(cell => cell.0 < now.reserved) {
+      @seen.increment("reserved")
     } else if not is_allowed(value_of(output, now.outputs), cells) {
       @seen.increment("breaks a rule")
     } else if rivals.any(each => each.name < output.name or has_grown) {
@@ -170,6 +172,7 @@ fn Checker.check_rebuilds(edit self, now: Run) {
 // The fewest slots around the kept values, or none if that's too much for brute force.
 fn fewest_around(now: Run, kept: [Output], others: [Output]) -> Int? {
   var grid = Grid()
+  crowded.put(edit grid, (4, now.reserved, 0), 0, 0)
   for output in kept { _ = occupy(edit grid, output, now.cells(output)) }
   blocks: List<Block> = others.flat_map(value => {
     value.blocks().map(((width, height)) => (width, height, blend_number(value)))
@@ -225,7 +228,7 @@ fn Checker.check_summary(edit self, now: Run, kept: [Output], used: Int, steps: 
 
 // The values need `used` slots, and get fewer.
 fn Checker.check_shortage(edit self, outputs: [Output], used: Int) {
-  limit = max(used - 1 - @rng.below(3) / 2, 0)
+  limit = max(used - 1 - @rng.below(3) / 2, @reserved)
   options = "--keep old --slots {limit}"
   result = @run(outputs, options)
   expect result.exit_code == 1 and result.stdout == ""
@@ -268,12 +271,13 @@ fn Checker.check_next(edit self) {
 
   steps = [0, 3, plenty, plenty, plenty][@rng.below(5)]
   options = "--keep old --steps {steps} --slots"
-  now = Run { outputs, text: @run(outputs, "{options} 400").stdout }
-  used = check_rules(now.text, outputs, 400).map((slot, _) => slot + 1).max() else 0
+  now = Run { outputs, text: @run(outputs, "{options} 400").stdout, reserved: @reserved }
+  used =
+    check_rules(now.text, outputs, 400, @reserved).map((slot, _) => slot + 1).max() else @reserved
   kept = @check_kept(now)
   @check_rebuilds(now)
   @check_summary(now, kept, used, steps)
-  if used > 0 and steps == plenty { @check_shortage(outputs, used) }
+  if used > @reserved and steps == plenty { @check_shortage(outputs, used) }
 
   // Neither the order of the declarations nor a tighter grid moves anything.
   expect maps_in(@run(outputs, "{options} {used}").stdout) == maps_in(now.text)
@@ -286,7 +290,7 @@ fn Checker.check_next(edit self) {
 
 fn Checker.begin(edit self) {
   outputs = draw_outputs(edit @rng, 1 + @rng.below(9), 3)
-  @before = Run { outputs, text: @run(outputs, "--slots 400").stdout }
+  @before = Run { outputs, text: @run(outputs, "--slots 400").stdout, reserved: @reserved }
 }
 
 fn Checker.new(seed: u64) -> Checker {
@@ -315,6 +319,23 @@ test "each reason to keep or move a value is drawn, and each kind of summary and
 
   reasons = ["kept", "grown and kept", "changed", "breaks a rule", "duplicates", "no room"]
   kinds = reasons[..] + ["not rebuilt", "fresh", "fewest", "split", "suggested", "no splits"]
+  expect kinds.filter(kind => (checker.seen.get(kind) else 0) < 10) == []
+}
+
+test "it's all true as slots are reserved and given back, too" with scenarios {
+  set_time_limit(240s)
+  var checker = Checker.new(3)
+  for _ in 0..150 {
+    scenarios.run(main.main, autostart: false, () => {
+      checker.begin()
+      for _ in 0..8 {
+        if checker.rng.below(2) == 0 { checker.reserved = checker.rng.below(5) }
+        checker.check_next()
+      }
+    })
+  }
+
+  kinds = ["reserved", "kept", "no room", "fresh", "fewest", "split", "suggested", "no splits"]
   expect kinds.filter(kind => (checker.seen.get(kind) else 0) < 10) == []
 }
 
@@ -352,6 +373,11 @@ test "damaged maps are refused by name, or else every rule still holds" with sce
       } else {
         accepted += 1
         _ = check_rules(result.stdout, outputs, 2000)
+
+        checker.reserved = 1 + accepted % 4
+        beside = checker.run(outputs, "--keep old --slots 2000").stdout
+        _ = check_rules(beside, outputs, 2000, checker.reserved)
+        checker.reserved = 0
       }
     })
   }

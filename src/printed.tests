@@ -61,7 +61,7 @@ pub fn Finder.get(self, element: Int, column: Int, row: Int) -> Place {
 }
 
 // Checks the rules that must always hold, and returns the blending mode of each slot that's used.
-pub fn check_rules(text: Str, outputs: [Output], slots: Int) -> Map<Int, Text> {
+pub fn check_rules(text: Str, outputs: [Output], slots: Int, reserved: Int = 0) -> Map<Int, Text> {
   maps = stages.map(heading => read_map(text, heading, outputs))
   var data_at = Map<(Int, Int), (Int, Int, Int, Int)>(), blend_of = Map<Int, Text>()
   var counts = [0; 3]
@@ -79,7 +79,7 @@ pub fn check_rules(text: Str, outputs: [Output], slots: Int) -> Map<Int, Text> {
           }
 
           expect place == maps[0][(group.name, element, column, row)]
-          expect 0 <= place.slot < slots and place.blend == output.blend
+          expect reserved <= place.slot < slots and place.blend == output.blend
           expect blend_of.get_or_insert(place.slot, output.blend) == output.blend
           held = (output.group, element, column, row)
           expect data_at.get_or_insert((place.slot, place.part), held) == held

@@ -7,7 +7,7 @@ import ./drawn {
 }
 import ./helpers { number_after }
 import ./main
-import ./printed { check_rules }
+import ./printed { Place, check_rules, read_map }
 
 fn check_maps(text: Str, outputs: [Output], slots: Int) {
   blend_of = check_rules(text, outputs, slots)
@@ -84,6 +84,28 @@ test "the summary is true, and a tighter grid moves nothing" (seed: u64) with sc
 
     tight = run_command("--slots {used} --steps {steps}", input: input).stdout
     expect tight.lines()[1..].join("\n") == lines[1..].join("\n")
+  })
+}
+
+test "reserving slots adds to every slot number and to the count, and does no more" (seed: u64)
+    with scenarios {
+  var rng = random.new(seed)
+  outputs = draw_outputs(edit rng, 1 + rng.below(12), 4)
+  (input, steps) = (input_for(outputs, edit rng), [0, 3, 1000][rng.below(3)])
+  reserved = [1, 2, 9, 500][rng.below(4)]
+  scenarios.run(main.main, autostart: false, () => {
+    from_zero = run_command("--slots 200 --steps {steps}", input: input).stdout
+    used = reserved + number_after(from_zero, "Used ")
+    text = run_command("--reserve {reserved} --slots {used} --steps {steps}", input: input).stdout
+    _ = check_rules(text, outputs, used, reserved)
+    check_removed_and_merged(text, outputs)
+    expect number_after(text, "Used ") == used and number_after(text, "\nReserved ") == reserved
+    expect text.contains("the fewest possible") == from_zero.contains("the fewest possible")
+
+    places = read_map(text, stages[0], outputs)
+    for number, place in read_map(from_zero, stages[0], outputs) {
+      expect places[number] == Place { ..place, slot: place.slot + reserved }
+    }
   })
 }
 

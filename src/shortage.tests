@@ -9,11 +9,13 @@ import ./sweep
 
 const plenty = 1_000_000
 
-// Runs the command, and counts how often it has made each kind of statement.
-type Checker { rng: random.Rng, seen: Map<Text, Int> = Map() }
+// Runs the command, and counts how often it has made each kind of statement. The grid has
+// `reserved` slots as well as those that a test asks for.
+type Checker { rng: random.Rng, reserved: Int = 0, seen: Map<Text, Int> = Map() }
 
 fn Checker.run(edit self, outputs: [Output], slots: Int, steps: Int) -> CommandResult {
-  run_command("--slots {slots} --steps {steps}", input: input_for(outputs, edit @rng))
+  options = "--reserve {@reserved} --slots {@reserved + slots} --steps {steps}"
+  run_command(options, input: input_for(outputs, edit @rng))
 }
 
 fn slots(count: Int) -> Text {
@@ -39,7 +41,10 @@ fn Checker.check_message(edit self, outputs: [Output], limit: Int, steps: Int) {
     least += @check_need(paragraphs[1 + at], outputs.filter(each => each.blend == blend))
   }
 
-  @check_headline(paragraphs[0], least, fewest_slots(outputs), limit)
+  (headline, second_line) = paragraphs[0].cut('\n')
+  @check_headline(headline, @reserved + least, @reserved + fewest_slots(outputs), @reserved + limit)
+  expect (second_line else "") == if @reserved > 0 { "Reserved {slots(@reserved)}." } else { "" }
+
   ending = paragraphs[paragraphs.size - 1]
   advice = ending.trim_prefix("Different blending modes can't share a slot.\n")
   expect (advice != ending) == (used_blends.size > 1)
@@ -171,10 +176,19 @@ test "all that a shortage's message says is true" (seed: u64) with scenarios {
   })
 }
 
+test "it's true beside reserved slots too" (seed: u64) with scenarios {
+  set_time_limit(120s)
+  scenarios.run(main.main, autostart: false, () => {
+    var checker = Checker { rng: random.new(seed) }
+    checker.reserved = [1, 2, 9, 500][checker.rng.below(4)]
+    checker.check_drawn()
+  })
+}
+
 test "each kind of headline, reason and advice is drawn, and is true" with scenarios {
   set_time_limit(120s)
   scenarios.run(main.main, autostart: false, () => {
-    var checker = Checker { rng: random.new(1) }
+    var checker = Checker { rng: random.new(1), reserved: each(0, 3) }
     for _ in 0..1000 { checker.check_drawn() }
 
     headlines = ["at least", "exactly", "undecided"]

@@ -53,6 +53,14 @@ old_lines out > after
 [ -s before ]
 cmp before after
 
+# Reserved slots add to the count. With --keep, the values that lay in them move.
+expect_exit 0 --slots 120000 --reserve 40000 producer consumer
+expect_text out 'Used 120,000 of 120,000 slots, which is the fewest possible.'
+expect_exit 0 --slots 200000 --reserve 40000 --keep first_maps producer consumer
+expect_text out 'Reserved 40,000 slots.'
+expect_text out 'Moved '
+[ "$(sed -n 's/.*slot\[\([0-9]*\).*/\1/p' out | sort -n | head -n 1)" -eq 40000 ]
+
 # Ten thousand arrays have each grown over all of the others, which takes no more time or memory.
 sed 's/\[3\]/[2147483647]/' renamed | declare_all
 expect_exit 1 --slots 80000 --keep first_maps producer consumer
@@ -84,6 +92,22 @@ expect_exit 1 producer consumer
 echo 'a mat4[2147483647] split' | declare_all
 expect_exit 1 --slots 2147483647 producer consumer
 expect_text err 'the values need at least 8,589,934,588 slots'
+
+# Reserved slots take no time or memory, with or without --keep.
+largest='--slots 2147483647 --reserve 2147483644'
+echo 'a vec3[3] indexed' | declare_all
+expect_exit 0 $largest producer consumer
+expect_text out 'a[i]  slot[2147483644+i].xyz'
+mv out last_maps
+printf 'a vec3[3] indexed\nb vec3\n' | declare_all
+expect_exit 1 $largest --keep last_maps producer consumer
+expect_text err 'the values need at least 2,147,483,648 slots'
+expect_text err 'They would fit with `split` on b.'
+printf 'a vec3[3] indexed\nb vec3 split\n' | declare_all
+expect_exit 0 $largest --keep last_maps producer consumer
+expect_text out 'slot[2147483646].w'
+expect_exit 1 --slots 2147483647 --reserve 2147483647 producer consumer
+expect_text err 'Reserved 2,147,483,647 slots.'
 
 # Thousands of files that begin with a byte-order mark give the same maps when they're joined, and an
 # empty one among them is noticed.

@@ -15,7 +15,8 @@ that only its stage reads would be removed. **Naming the files is safer.**
 
 `--slots N` is the size of the grid (16 by default). `--steps N` is how many moves a search may take
 back (a million by default), and each blending mode gets up to three searches. Finding splits to
-suggest takes further searches. `--keep FILE` keeps values where an earlier run put them.
+suggest takes further searches. `--reserve N` leaves the first N slots to the renderer (none by
+default). `--keep FILE` keeps values where an earlier run put them.
 
 | Exit code | Meaning |
 |-|-|
@@ -93,6 +94,28 @@ That input gives these. A slot's parts are x, y, z and w, and `i` stands for any
 A place depends on all of the stages and on `--steps`. So run it once over the whole set, and build
 each stage from that run's maps. After a change, either rebuild them all or use `--keep`.
 
+## Leaving the first slots to the renderer
+
+`--reserve N` sets aside the first N slots, all four parts of each, for values that no stage declares.
+The packing is the same, but starts at slot[N]. N is a whole number from 0 up to `--slots`. For the
+stages above:
+
+    tmp/main --reserve 2 stages.pack
+
+    Used 7 of 16 slots, which is the fewest possible.
+    Reserved 2 slots.
+    Removed debug, which nobody reads.
+    Merged decal_uv = uv.
+    Split tint.
+
+    producer skin
+      bones[i][0]  slot[2+2*i].xyz  smooth
+      ...
+
+`--slots` is still the whole grid, and every count of the slots that are used or needed in all
+includes the reserved ones. A shortage has the `Reserved` line too. It gives what each blending mode
+needs without those slots, and suggests splits that fit beside them.
+
 ## Keeping the places of an earlier run
 
 Give `--keep` what an earlier run printed, with or without `--keep`. Say that the maps above are in
@@ -136,12 +159,15 @@ the next run. Don't send the output straight to old.maps, which the shell would 
 Each number of a value that's still passed stays where it was, even if it was split, unless:
 - The maps show that its blending mode, rows, columns or array length changed.
 - It's split and that's no longer permitted, or it's now indexed and doesn't lie back to back.
+- Any of it lay in a slot that's now reserved. `--reserve` isn't read from the earlier maps, so give
+  it on every run.
 - `same` lines changed, so that two names can't both stay. In order of name, each stays if it can.
 - It was an indexed array, whose length the maps don't give, and has no room at today's length. It
   never pushes out another value.
 
 The other values go around the kept ones, in free parts of a slot with their own blending mode or in
-any empty slot. Slots are counted up to the last one in use. The blending modes are searched together.
+any empty slot that isn't reserved. Slots are counted up to the last one in use. The blending modes
+are searched together.
 
 | Line above the maps | What it means |
 |-|-|
@@ -151,13 +177,15 @@ any empty slot. Slots are counted up to the last one in use. The blending modes 
 | `Rebuild skin, lit.` | Each is new, has gained or lost a value, or has one that moved. |
 | `No stage needs rebuilding.` | There's no such stage. |
 
-A kept value never moves to make room. A shortage marks the values that are kept, and says
-`They would fit without --keep.` if they would.
+A kept value never moves to make room, so an indexed array that grows past the last slot is a
+shortage. A shortage marks the values that are kept, and says `They would fit without --keep.` if
+they would.
 
 In the earlier maps, the lines above the first map, the padding and the line endings don't matter.
 They're refused if they lack the producer's map or have no consumer's, or have a line that no run
 would print, a gap in a value, values that partly overlap, a slot that mixes blending modes, or a
-consumer that disagrees with the producer. Mistakes in the declarations are reported first.
+consumer that disagrees with the producer. They may have a value that no consumer reads. Mistakes in
+the declarations are reported first.
 
 ## What's proved, checked and tested
 
@@ -184,6 +212,8 @@ consumer that disagrees with the producer. Mistakes in the declarations are repo
 proved to keep these rules. But a check is proved to stop any packing that breaks one, and the slots,
 strides and parts in the maps' lines are proved to keep them after that:
 - Every number of every packed value has one part to itself, inside the grid.
+- No value lies in a reserved slot. That the command hands `--reserve` and `--slots` to the packing
+  is only tested.
 - Values with different blending modes never share a slot.
 - An indexed array is equally spaced.
 - No vector or matrix is split without permission.
@@ -205,6 +235,8 @@ blending mode:
 - That suggested splits work, that none of them could be left out, and that "Splitting more values
   wouldn't be enough" is true. Each suggestion is also packed before it's printed.
 - That neither the order of the declarations nor `--slots` affects any place.
+- That `--reserve` only adds to each slot number of a fresh packing, and that the counts and a
+  shortage's advice allow for it, with or without `--keep`.
 - With `--keep`: reading the earlier maps, and refusing bad ones. That a value moves only for one of
   the reasons above. That a stage which isn't listed has the same places, and what's said of dropped
   stages and a fresh packing. Tests change drawn pipelines again and again, keeping each run's places.

@@ -1,0 +1,74 @@
+# Reviews
+
+## 2027-01-09, after `--keep` and `--reserve`
+
+I found one small bug. I saw no clash, lost value, unlisted move or panic.
+
+### What I tried
+- About 88,000 runs on drawn histories of changes, with `--keep`, a changing `--reserve` and some
+  very small `--steps`. A checker of my own read the maps back, and checked the places and the Moved
+  and Rebuild lines. A separate exhaustive search checked "the fewest" and that each split is needed,
+  and settled all but 6% of those questions. For a sample, I shuffled the outputs, fed the maps back
+  in, or lowered `--slots` and followed the advice.
+- About 44,000 timed runs of 8 to 3,000 values. The slowest took 5 s. With `--keep`, the search ran
+  out of steps on 1% of the runs with 8 to 16 values, and on 19% with 40 to 150, and said so.
+- About 260,000 runs in which several indexed arrays grow at once. These found the bug.
+- Odd values of `--reserve`. Earlier maps that were cut at every byte, doubled, in UTF-16, linked,
+  piped or swapped with the declarations.
+
+### Bugs
+
+**1. With `--keep`, an array that has grown can push out another array.** Run this into old.maps:
+
+    producer p
+      out b vec3[3] indexed
+      out d vec2[2] indexed
+      out f vec2
+      out g vec3[4] indexed split
+    consumer c
+      in b vec3[3]
+      in d vec2[2]
+      in f vec2
+      in g vec3[4]
+
+It gives these places:
+
+    b[i]    slot[0+i].xyz  smooth
+    d[i]    slot[4+i].zw   smooth
+    f       slot[6].zw     smooth
+    g[i].x  slot[0+i].w    smooth
+    g[i].y  slot[3+i].x    smooth
+    g[i].z  slot[3+i].y    smooth
+
+Make each of the three arrays one element longer, in both stages, and run it with `--keep old.maps`.
+
+- **The right answer** is `Moved b.` and `Moved d.`, with g where it was. d has grown into f, and b
+  into g's slot[3].xy. g has only grown into empty parts, and into one that d gives up. README.md
+  says that an array with no room at today's length "never pushes out another value".
+- **The program** prints `Moved d.` and `Moved g.`. b stays and takes slot[3].xy, and g[i].y and
+  g[i].z go to slot[4+i]. If b keeps its length, g stays. If b is named z in both the maps and the
+  declarations, the answer is right.
+- **The harm is small.** The maps are valid, the move is listed, and g's stages have changed anyway.
+
+### For the owner to decide
+README.md or NOTES.md names each of these gaps, so they aren't bugs. I tried each, and each could hurt
+a user. The worst is first.
+
+1. **`--keep` without `--reserve` gives away the renderer's slots.** Pack `a vec4` with
+   `--reserve 2`, add `b vec4`, and run with `--keep` alone. b goes to slot[0] with no warning,
+   though the earlier maps say `Reserved 2 slots.` Should that be refused, or warned of?
+2. **`No stage needs rebuilding.` can be printed when every stage does.** It is, after
+   `w vec4[2] indexed` becomes `vec4[4]`, or a flat `float` becomes an `int`. A build script that
+   goes by that line alone would keep stale stages. Should it say that it leaves out edited stages?
+3. **Joining files can lose a stage.** If one ends in `# end` with no line ending, `cat` puts the next
+   file's `consumer lit` into that comment. lit gets no map, its inputs go to the consumer before it,
+   and the exit code is 0. An empty file is lost too, with the values that only its stage reads.
+   Named files have neither problem.
+4. **A shortage may suggest splitting a matrix whose columns are picked at run time.** Two `mat3`s
+   with `--slots 5` get ``They would fit with `split` on n.`` Only NOTES.md warns against that, and
+   a stage has no way to declare it.
+5. **A shortage may be reported where wider spacing would fit.** NOTES.md's nine values, with
+   `--slots 8`, get "the search ruled out every arrangement in 8 slots". SPEC.md only asks for equal
+   spacing, but NOTES.md makes back to back a rule.
+6. **Memory goes by the last kept slot.** One `vec4` that's kept at slot[10000000], with no
+   `--reserve` and a `--slots` to match, takes 700 MB. No real grid is that large.

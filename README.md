@@ -189,49 +189,52 @@ the declarations are reported first.
 
 ## What's proved, checked and tested
 
-**Proved,** for all declarations that it accepts:
-- A stage was read from every file of declarations that was named. That the command hands each file
-  to the reader, and prints a map for each stage, is only tested.
-- An output is passed if a consumer reads it, and only then.
-- Two outputs that are passed share a place if `same` lines tie them together, directly or through
-  others, and only then.
-- Each value is packed with the type and blending mode that its stages declare. This rests on a
-  check, made on every run, that merged duplicates have one type and blending mode.
-- A value is packed as indexed just if a stage indexes it, and as splittable just if the producer
-  permits that for each name that it's read by.
-- The producer's map has the lines of each value that's passed. A consumer's map has just the values
-  that it reads, each with exactly the producer's lines.
-- Counting never asks for more slots than a set of blocks needs, however they're arranged. A block is
-  a piece of a value that has to stay together. This proof stops at the blocks of one blending mode:
-  cutting the values into blocks and adding up the modes are only tested.
-- With `--keep`, a stage is listed for rebuilding just if it's new, has gained or lost a value, or
-  has one that's listed as moved. That's by the earlier maps as they were read, and reading them is
-  only tested.
+The proofs start from the declarations, options and earlier maps as they were read, and stop before
+the answer is written as text. The reading and the writing are only tested, except where a rule below
+says otherwise.
 
-**Checked on every run,** with or without `--keep`, before anything is printed. The search isn't
-proved to keep these rules. But a check is proved to stop any packing that breaks one, and the slots,
-strides and parts in the maps' lines are proved to keep them after that:
-- Every number of every packed value has one part to itself, inside the grid.
-- No value lies in a reserved slot. That the command hands `--reserve` and `--slots` to the packing
-  is only tested.
+**Proved,** whenever it accepts the declarations:
+- A stage was read from every file of declarations that was named.
+- An output is passed if a consumer reads it, and only then.
+- Two outputs that are passed are merged if `same` lines tie them together, directly or through
+  others, and only then.
+- Each value is packed with the type and blending mode that its stages declare. That merged
+  duplicates agree on those is checked on every run.
+- A value is treated as indexed if a stage indexes it, and only then. It may be split if the producer
+  permits that for each name that it's read by, and only then.
+- The producer's map has just the values that are passed. A consumer's map has just the values that
+  it reads, each with exactly the producer's lines.
+- Before it searches, it counts the slots that the pieces of each blending mode must need. That count
+  is never too high. This is only part of why a shortage or "the fewest possible" is true, and the
+  rest is only tested.
+- With `--keep`, a stage is listed for rebuilding if it's new, has gained or lost a value, or has one
+  that's listed as moved, and only then.
+
+**Checked on every run,** with or without `--keep`. The search isn't proved to keep these rules, but
+a check of its answer is proved to catch any break. The command would then crash, and print no maps.
+- Every number of every value that's passed has one part to itself, inside the grid.
+- No value lies in a reserved slot.
 - Values with different blending modes never share a slot.
 - An indexed array is equally spaced.
 - No vector or matrix is split without permission.
-- A value that was passed and still is, and that isn't listed as moved, has the blending mode, slots
-  and parts that were read for it from the earlier maps.
+- A value that was passed and still is, and that isn't listed as moved, has its earlier blending mode,
+  slots and parts. This assumes that its shape hasn't changed, and noticing that is only tested.
 
 **Only tested,** mostly by running the command on drawn pipelines with every kind of value and
 blending mode:
-- The rest of reading the declarations, and that valid ones are accepted and packed.
+- Reading the files and the options, handing them to the packing, and that valid declarations are
+  accepted and packed.
 - That files give the same maps when they're joined and piped in, if each ends with a line ending.
-- Spelling a line as text, and putting the report together. Tests read the printed maps back, and
-  check every rule against them.
-- That "the fewest possible" and a shortage are true, beyond the proof above. Both take an indexed
-  array's elements to lie back to back. Nothing proves that the search is right when it rules out an
-  arrangement. Tests compare the command with a brute-force search on up to four values, and with a
-  second plain search on up to twelve.
+- That each stage's map is printed, with all of its lines, and that their text gives the places that
+  were checked. Tests read the printed maps back, and check every rule against them.
+- That "the fewest possible" and a shortage are true. Both take an indexed array's elements to lie
+  back to back. Nothing proves that values are cut into the right pieces, that the blending modes'
+  counts are added up right, or that the search is right when it rules out an arrangement. Tests
+  compare the command with a brute-force search on up to four values, and with a second plain search
+  on up to twelve.
 - Each number, reason and row in a shortage's message, against that second search.
 - That each split saves a slot, and that larger values and then earlier names are kept whole first.
+  Each element of an array that isn't indexed counts as a value here.
 - That suggested splits work, that none of them could be left out, and that "Splitting more values
   wouldn't be enough" is true. Each suggestion is also packed before it's printed.
 - That neither the order of the declarations nor `--slots` affects any place.
@@ -242,7 +245,7 @@ blending mode:
   stages and a fresh packing. Tests change drawn pipelines again and again, keeping each run's places.
 - With `--keep`: that "the fewest with the kept places" and a shortage's numbers and advice are true,
   and that each new split saves a slot. Neither the search around the kept values nor its counting is
-  proved. Tests compare them with a brute-force search on up to six blocks of more than one part.
+  proved. Tests compare them with a brute-force search on up to six pieces of more than one part.
 
 ## The code
 

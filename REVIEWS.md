@@ -72,3 +72,46 @@ a user. The worst is first.
    spacing, but NOTES.md makes back to back a rule.
 6. **Memory goes by the last kept slot.** One `vec4` that's kept at slot[10000000], with no
    `--reserve` and a `--slots` to match, takes 700 MB. No real grid is that large.
+
+## 2027-01-09, a second look at the same code
+
+I found no new bug. The code hasn't changed, so the bug and the six gaps above still stand.
+
+### What I tried
+- **Known answers, too large for an exhaustive search.** I drew 20,000 valid layouts of 4 to 48 slots,
+  and asked for each one's values in that grid: afresh, and twice with some of them kept. No run
+  reported a shortage or moved a value. With `--keep`, 0.3% ran out of steps, and said so. With most
+  `split`s taken away, none said that splitting wouldn't be enough, and all 10,291 suggestions worked.
+- **`same` and `--keep` together.** In 150,000 runs, duplicates were joined and parted while one array
+  changed length, and `indexed` and `split` came and went. No value moved unlisted or without a reason.
+- **Damaged text.** 150,000 runs on declarations and earlier maps with a changed byte, number or
+  subscript gave no panic. Where damaged maps were accepted, the new maps were valid, and feeding
+  them back changed nothing. I also tried keywords as names, odd bytes in comments and near-miss types.
+- **The command line.** Folders, `-`, empty and non-UTF-8 paths, repeated and huge options, closed and
+  full streams, and more files than may be open at once.
+- **Time.** 20,000 consumers, or a chain of 100,000 duplicates, take under a second. A hunt for the
+  slowest input with 16 or 32 slots reached 1.5 s. Of 630,000 runs on everyday pipelines of those
+  sizes, 17 ran out of steps, all with `--keep` and 32 slots.
+
+### For the owner to decide
+NOTES.md names both of these, so they aren't bugs.
+
+1. **A value can be split for nothing, with no sign that the search ran out of steps.** Pack
+   `k float`, `u vec4[13]` and `v vec2` into old.maps, which puts k at slot[13].z. Then run these
+   outputs, with a consumer that reads them all, and `--slots 32 --keep old.maps`:
+
+       a vec2[8] indexed       f vec2 split                k float
+       b vec3 flat             g vec2[5] indexed           l float[7] indexed
+       c vec2 noperspective    h vec4[6] indexed split     m vec4 flat
+       d vec4                  j vec3 split                n vec3 noperspective
+       e vec3 flat
+
+   It prints `Used 23 of 32 slots, which is the fewest with the kept places.` and `Split f.`, though
+   slot[17].xy is free for f. With `--steps 10000000`, f is whole in the same 23 slots. README.md says
+   that a split "is done only to save a slot", and later runs with `--keep` will keep this one. I saw
+   it in 24 of 5,567 tightly packed runs with `--keep` and a new split, and in none of 8,671 fresh
+   ones. Should the program say that more steps might split less?
+2. **Whole numbers and fractions share a flat slot.** `id uint`, `k float flat` and `n ivec2` all go
+   in slot[0]. As far as I know, GLSL refuses a float and an integer at one `location`, so a stage
+   would have to cast the bits itself. I had no shader compiler to try. Only NOTES.md mentions the
+   sharing, and there's no way to turn it off. Should README.md warn of it?

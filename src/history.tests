@@ -339,6 +339,42 @@ test "it's all true as slots are reserved and given back, too" with scenarios {
   expect kinds.filter(kind => (checker.seen.get(kind) else 0) < 10) == []
 }
 
+// Pads each line and word, and changes the line endings, as an editor might.
+fn edited(text: Str, edit rng: random.Rng) -> Text {
+  (mark, ending) = (["", "\u{feff}"][rng.below(2)], ["\n", "\r\n", "\r"][rng.below(3)])
+  (margin, space) = (["", "  ", "\t"][rng.below(3)], [" ", "   ", "\t"][rng.below(3)])
+  mark + text.lines().map(line => "{margin}{line.replace(" ", space)}{margin}{ending}").join("")
+}
+
+test "no value goes into a slot that was reserved, unless a smaller --reserve is given" (seed: u64)
+    with scenarios {
+  set_time_limit(120s)
+  scenarios.run(main.main, autostart: false, () => {
+    var checker = Checker.new(seed)
+    reserved = [0, 1, 2 + checker.rng.below(9), 1000 + checker.rng.below(2000)][seed % 4]
+    checker.reserved = reserved
+    var outputs = draw_outputs(edit checker.rng, 1 + checker.rng.below(9), 3)
+    maps = checker.run(outputs, "--slots 4000").stdout
+
+    // Without its first line, a byte-order mark comes right before the Reserved line.
+    write_file("old", edited(maps.lines()[checker.rng.below(2)..].join("\n"), edit checker.rng))
+    drawn.change(edit outputs, edit checker.rng)
+    input = input_for(outputs, edit checker.rng)
+    result = run_command("--keep old --slots 4000", input: input)
+    if result.exit_code == 0 {
+      _ = check_rules(result.stdout, outputs, 4000, reserved)
+    } else {
+      expect reserved > 0 and result.exit_code == 2 and result.stdout == ""
+
+      // The message's advice works.
+      advised = number_after(result.stderr, "Give --reserve ")
+      text = run_command("--keep old --slots 4000 --reserve {advised}", input: input).stdout
+      expect advised == reserved
+      _ = check_rules(text, outputs, 4000, reserved)
+    }
+  })
+}
+
 // Changes a character, or drops or repeats a line. A change to one line is made to all that are
 // like it, so that the consumers may still agree with the producer.
 fn damaged(text: Str, edit rng: random.Rng) -> Text {

@@ -23,7 +23,9 @@
 11. A stage whose declarations haven't changed, and that isn't listed for rebuilding, works as it was
     built with stages that are built from the new maps.
 12. No value lies in a reserved slot, or past the last slot of the grid.
-13. All of these rules hold with `--keep`, whatever is in its file.
+13. No value goes into a slot that the earlier maps say was reserved, unless I give a smaller
+    `--reserve`.
+14. All of these rules hold with `--keep`, whatever is in its file.
 
 ## Other rules that a user would notice
 - It takes as few slots as it can, even if there are more. `--slots` decides only whether the values
@@ -80,6 +82,9 @@
   has grown past the last slot.
 - A value moves as a whole if any of it lay in a slot that's now reserved. The others keep their slot
   numbers, whatever `--reserve` was or is. Slots that are no longer reserved are empty like any other.
+- A `Reserved` line only counts if a run could have printed it, apart from padding and a byte-order
+  mark at its start. Of several, the largest count is named. A missing `--reserve` is reported after
+  any other mistake, and before a shortage.
 - Earlier maps are accepted even if they have a value that no consumer reads, as when the file was
   cut off between two consumers. A stage that's missing from them is new.
 - A stage that has changed between producer and consumer is new, and isn't listed as dropped.

@@ -159,8 +159,7 @@ the next run. Don't send the output straight to old.maps, which the shell would 
 Each number of a value that's still passed stays where it was, even if it was split, unless:
 - The maps show that its blending mode, rows, columns or array length changed.
 - It's split and that's no longer permitted, or it's now indexed and doesn't lie back to back.
-- Any of it lay in a slot that's now reserved. `--reserve` isn't read from the earlier maps, so give
-  it on every run.
+- Any of it lay in a slot that's now reserved.
 - `same` lines changed, so that two names can't both stay. In order of name, each stays if it can.
 - It was an indexed array, whose length the maps don't give, and has no room at today's length. It
   never pushes out another value.
@@ -181,11 +180,14 @@ A kept value never moves to make room, so an indexed array that grows past the l
 shortage. A shortage marks the values that are kept, and says `They would fit without --keep.` if
 they would.
 
-In the earlier maps, the lines above the first map, the padding and the line endings don't matter.
-They're refused if they lack the producer's map or have no consumer's, or have a line that no run
-would print, a gap in a value, values that partly overlap, a slot that mixes blending modes, or a
-consumer that disagrees with the producer. They may have a value that no consumer reads. Mistakes in
-the declarations are reported first.
+If the earlier maps have a `Reserved` line, `--reserve` has to be given, or the run is refused with
+exit code 2. Any count will do, and a smaller one, even 0, gives slots back to the values.
+
+In the earlier maps, the other lines above the first map, the padding and the line endings don't
+matter. They're refused if they lack the producer's map or have no consumer's, or have a line that
+no run would print, a gap in a value, values that partly overlap, a slot that mixes blending modes,
+or a consumer that disagrees with the producer. They may have a value that no consumer reads.
+Mistakes in the declarations are reported first.
 
 ## What's proved, checked and tested
 
@@ -240,6 +242,7 @@ blending mode:
 - That neither the order of the declarations nor `--slots` affects any place.
 - That `--reserve` only adds to each slot number of a fresh packing, and that the counts and a
   shortage's advice allow for it, with or without `--keep`.
+- That maps with a `Reserved` line are refused unless `--reserve` is given.
 - With `--keep`: reading the earlier maps, and refusing bad ones. That a value moves only for one of
   the reasons above. That a stage which isn't listed has the same places, and what's said of dropped
   stages and a fresh packing. Tests change drawn pipelines again and again, keeping each run's places.

@@ -2,7 +2,7 @@
 import ./entry { Entry }
 import ./piece { Cell }
 import ./pipeline { Mistake, Origin, Source, refuse }
-import ./value { Blend, parts_per_slot }
+import ./value { Blend, Length, parts_per_slot }
 
 // Where a value lay, and as much of its type as the maps show.
 pub data Place {
@@ -19,12 +19,14 @@ pub data Place {
 }
 
 // The places don't overlap. Names that were merged have the same index in `place_of`. `values_of`
-// has the names in each stage's map. Without `--keep`, it's empty.
+// has the names in each stage's map, and `reserved` is the count in the `Reserved` line, if any.
+// Without `--keep`, it's empty.
 pub data Earlier {
   places: List<Place> = [],
   place_of: Map<Text, Size> = Map(),
   producer: Text? = none,
   values_of: Map<Text, Set<Text>> = Map(),
+  reserved: Size = 0,
 }
 
 // Whether there are earlier maps at all, even if they have no values.
@@ -37,14 +39,14 @@ data Section { stage: Text, values: Map<Text, List<Listed>> = Map() }
 
 pub fn parse(source: Source) -> Earlier {
   file = source.name
-  sections = read_sections(source)
+  (reserved, sections) = read_sections(source)
   if sections.size < 2 {
     missing = if sections.is_empty() { "producer" } else { "consumer" }
     fail Mistake { origin: none, message: "{file}: there's no {missing}'s map" }
   }
 
   producer = sections[0]
-  var earlier = Earlier { producer: producer.stage }, slots = Map<Int, Slot>()
+  var earlier = Earlier { producer: producer.stage, reserved }, slots = Map<Int, Slot>()
   for name, lines in producer.values {
     place = assemble(name, lines, file)
     if slots.get(place.cells[0].slot)?.owners[place.cells[0].part] is some(twin)
@@ -65,9 +67,10 @@ pub fn parse(source: Source) -> Earlier {
   earlier
 }
 
-// The producer's comes first, and each value's lines are in the order of its numbers.
-fn read_sections(source: Source) -> List<Section> {
-  var sections = List<Section>(), stages = Set<Text>()
+// Returns the reserved slots and the maps. The producer's comes first, and each value's lines are
+// in the order of its numbers.
+fn read_sections(source: Source) -> (Size, List<Section>) {
+  var reserved: Size = 0, sections = List<Section>(), stages = Set<Text>()
   for index, text in pipeline.with_line_feeds(source.text).lines() {
     line = index + 1
     words = text.words().list()
@@ -80,7 +83,9 @@ fn read_sections(source: Source) -> List<Section> {
       if stages.has(stage) { refuse(origin, "there's already a map for `{stage}`") }
       stages.add(stage)
       sections.push(Section { stage })
-    } else if sections.size > 0 and words.size > 0 {
+    } else if sections.is_empty() {
+      if reserved_count(text) is some(count) { reserved = max(reserved, count) }
+    } else if words.size > 0 {
       entry = Entry.parse(words)
         else refuse(Origin { file: source.name, line }, "no run would print this line in a map")
       edit values = sections[sections.size - 1].values
@@ -94,7 +99,14 @@ fn read_sections(source: Source) -> List<Section> {
     }
   }
 
-  sections
+  (reserved, sections)
+}
+
+// Returns none unless it's a line such as `Reserved 1,200 slots.`, spelled as a run prints it.
+fn reserved_count(line: Str) -> Length? {
+  ["Reserved", number, noun] = line.trim_prefix("\u{feff}").words().list() else return none
+  count = try Length.of(try number.replace(",", "").parse_digits(10))
+  if "{number} {noun}" == "{count.with_noun("slot", "slots")}." { count } else { none }
 }
 
 fn Listed.refuse(self, file: Str, message: Str) -> never {

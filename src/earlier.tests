@@ -41,10 +41,25 @@ test "each value's place is read, and each stage's names" {
     == ["p: a b m w", "c: b", "d: "]
 }
 
-test "the lines above the first map, the padding and the line endings don't matter" {
+test "other lines above the first map, the padding and the line endings don't matter" {
   above = each("", "\u{feff}", "Used 9.\nRebuild p.\n\n", "é\n  x slot[0].x flat\nproducer of it\n")
   padded = maps.replace("  ", each(" ", "\t", "     ")).replace("\n", each("\n", " \r\n", "\r"))
   expect parsed(above + padded) == parsed(maps)
+}
+
+test "the Reserved line is read as a run prints it, and the largest of several counts" {
+  (above, count) = each(
+    ("Reserved 1 slot.", 1),
+    ("Used 9.;\u{feff}\tReserved  1,200 slots. ;Split a.", 1200),
+    ("Reserved 2,147,483,647 slots.", 2_147_483_647),
+    ("Reserved 2 slots.;Reserved 5 slots.;Reserved 3 slots.", 5),
+  )
+  expect parsed("{above};{maps}").reserved == count
+
+  unprinted = each("0 slots.", "1 slots.", "02 slots.", "1200 slots.", "2 slots", "2 slots. Or 3.")
+  expect parsed("Reserved {unprinted};{maps}").reserved == 0
+  expect mistake_in("producer p; Reserved 2 slots.; consumer c")
+    == "old:2: no run would print this line in a map"
 }
 
 test "a value may be called producer" {

@@ -404,7 +404,7 @@ test "a value in a slot that's now reserved moves, and the others stay" with sce
     """
   with_tool(() => {
     expect run_keeping(maps, stages, "--reserve 2") == CommandResult { stdout }
-    expect run_keeping(maps, stages, each("--reserve 1", "")).stdout.ends_with(
+    expect run_keeping(maps, stages, "--reserve {each(1, 0)}").stdout.ends_with(
       "\nNo stage needs rebuilding.\n\n{maps.split_text("\n\n").list()[1..].join("\n\n")}"
     )
   })

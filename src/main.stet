@@ -20,10 +20,10 @@ type SlotCount = Int where 0 <= it <= max_length
 data Options {
   files: List<cli.File>,
   slots: SlotCount = 16,    // how many slots there are
-  reserve: SlotCount = 0,   // leave the first N of those slots to the renderer
+  reserve: SlotCount?,      // leave the first N of those slots to the renderer, or by default none
   steps: Size = 1_000_000,  // how many moves each search may take back
   keep: cli.File?,          // keep values where they lie in FILE, which an earlier run printed
-} where reserve <= slots, "--reserve can't be more than --slots"
+} where (reserve else 0) <= slots, "--reserve can't be more than --slots"
 
 Options is cli.Cli { files as "FILE", keep as "--keep FILE" }
 
@@ -45,9 +45,12 @@ fn main() -> u8 {
   if options.keep is some(file) {
     maps = read_file(file) catch e { return complain(:bad_input, e.unquoted()) }
     before = earlier.parse(maps) catch e { return complain(:bad_input, e.text()) }
+    if before.reserved > 0 and options.reserve is none {
+      return complain(:bad_input, missing_reserve(maps.name, before.reserved))
+    }
   }
 
-  limits = Limits { slots: options.slots, steps: options.steps, reserved: options.reserve }
+  limits = Limits { slots: options.slots, steps: options.steps, reserved: options.reserve else 0 }
   packing = pack.pack(interface.varyings, limits, before) catch shortage {
     explanation = explain.explain(shortage, interface.varyings, stages.consumers, limits, before)
     io.print_error("slotpack: {explanation}")
@@ -72,6 +75,11 @@ fn read_sources(files: [cli.File]) -> List<Source> {
 
 fn read_file(file: cli.File) -> Source {
   Source { name: file.text(), text: io.reader(file.path()).read_all().utf8_lossy() }
+}
+
+fn missing_reserve(file: Str, reserved: Size) -> Text {
+  "{file}: these maps reserved {reserved.with_noun("slot", "slots")}, but --reserve isn't given. "
+    + "Give --reserve {reserved} to keep that, or --reserve 0 to reserve none."
 }
 
 fn complain(exit: Exit, message: Str) -> u8 {

@@ -100,6 +100,8 @@ expect_exit 0 $largest producer consumer
 expect_text out 'a[i]  slot[2147483644+i].xyz'
 mv out last_maps
 printf 'a vec3[3] indexed\nb vec3\n' | declare_all
+expect_exit 2 --slots 2147483647 --keep last_maps producer consumer
+expect_text err 'last_maps: these maps reserved 2,147,483,644 slots, but --reserve'
 expect_exit 1 $largest --keep last_maps producer consumer
 expect_text err 'the values need at least 2,147,483,648 slots'
 expect_text err 'They would fit with `split` on b.'

@@ -354,6 +354,48 @@ test "an indexed array that grows past the last slot is a shortage, and doesn't 
   })
 }
 
+test "a change that the maps don't show isn't said to need no rebuilding" with scenarios {
+  maps = """
+    producer p
+      w[i]  slot[0+i].xyzw  smooth
+
+    consumer c
+      w[i]  slot[0+i].xyzw  smooth
+
+    """
+  stages = "producer p; out w vec4[4] indexed; consumer c; in w vec4[4]"
+  stdout = """
+    Used 4 of 16 slots, which is the fewest with the kept places.
+    No stage needs rebuilding, unless its own declarations changed.
+
+    {maps}
+    """
+  with_tool(() => {
+    expect run_keeping("Used 2 of 16 slots, which is the fewest possible.\n\n{maps}", stages)
+      == CommandResult { stdout }
+  })
+}
+
+test "maps with the old line about rebuilding can still be kept" with scenarios {
+  maps = """
+    Used 3 of 16 slots, which is the fewest with the kept places.
+    Reserved 2 slots.
+    No stage needs rebuilding.
+
+    producer p
+      a  slot[2].xyzw  smooth
+
+    consumer c
+      a  slot[2].xyzw  smooth
+
+    """
+  stdout = maps.replace("rebuilding.", "rebuilding, unless its own declarations changed.")
+  with_tool(() => {
+    expect run_keeping(maps, "producer p; out a vec4; consumer c; in a vec4", "--reserve 2")
+      == CommandResult { stdout }
+  })
+}
+
 test "earlier maps may have a value that no consumer reads, and it's kept" with scenarios {
   with_tool(() => {
     maps = "producer skin\npos slot[1].xyzw smooth\nconsumer shadow"

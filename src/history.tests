@@ -157,6 +157,12 @@ fn Checker.check_rebuilds(edit self, now: Run) {
       // It works as it was built.
       @seen.increment("not rebuilt")
       expect read_map(now.text, line, now.outputs) == read_map(@before.text, line, @before.outputs)
+    } else {
+      // Its own types changed, so if no stage is listed, the run mustn't simply say that all is
+      // well.
+      @seen.increment("changed unseen")
+      expect now.text.contains("\nRebuild ")
+        or now.text.contains("unless its own declarations changed")
     }
   }
 
@@ -318,7 +324,8 @@ test "each reason to keep or move a value is drawn, and each kind of summary and
   }
 
   reasons = ["kept", "grown and kept", "changed", "breaks a rule", "duplicates", "no room"]
-  kinds = reasons[..] + ["not rebuilt", "fresh", "fewest", "split", "suggested", "no splits"]
+  unlisted = ["not rebuilt", "changed unseen"]
+  kinds = reasons[..] + unlisted + ["fresh", "fewest", "split", "suggested", "no splits"]
   expect kinds.filter(kind => (checker.seen.get(kind) else 0) < 10) == []
 }
 

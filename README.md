@@ -174,7 +174,7 @@ are searched together.
 | `Moved NAME.` | It was passed and still is, but wasn't kept. |
 | `Dropped NAME.` | That stage is no longer declared. |
 | `Rebuild skin, lit.` | Each is new, has gained or lost a value, or has one that moved. |
-| `No stage needs rebuilding.` | There's no such stage. |
+| `No stage needs rebuilding, unless its own declarations changed.` | There's no such stage. |
 
 A kept value never moves to make room, so an indexed array that grows past the last slot is a
 shortage. A shortage marks the values that are kept, and says `They would fit without --keep.` if

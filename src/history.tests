@@ -11,6 +11,8 @@ import ./printed { Finder, check_rules, read_map }
 
 const plenty = 1_000_000
 
+const nothing_to_rebuild = "No stage needs rebuilding, unless its own declarations changed."
+
 // The slot and part of each number of a value, by element, then column, then row.
 type Cells = List<(Int, Int)>
 
@@ -166,11 +168,7 @@ fn Checker.check_rebuilds(edit self, now: Run) {
     }
   }
 
-  last = if expected.is_empty() {
-    "No stage needs rebuilding."
-  } else {
-    "Rebuild {expected.join(", ")}."
-  }
+  last = if expected.is_empty() { nothing_to_rebuild } else { "Rebuild {expected.join(", ")}." }
 
   expect now.text.contains("\n{last}\n\nproducer p\n")
 }
@@ -291,7 +289,7 @@ fn Checker.check_next(edit self) {
   // With no more changes, the next run has nothing to do.
   @before = copy now
   again = @run(outputs, "{options} 400").stdout
-  expect maps_in(again) == maps_in(now.text) and again.contains("\nNo stage needs rebuilding.\n")
+  expect maps_in(again) == maps_in(now.text) and again.contains("\n{nothing_to_rebuild}\n")
 }
 
 fn Checker.begin(edit self) {

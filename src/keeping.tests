@@ -118,7 +118,7 @@ test "a split value stays split, even if a fresh packing would be tighter" with 
     Used 3 of 16 slots, which is the fewest with the kept places.
     A fresh packing would use 2.
     Split uv.
-    No stage needs rebuilding.
+    No stage needs rebuilding, unless its own declarations changed.
 
     producer skin
       basis[0]  slot[1].xyz  smooth
@@ -447,7 +447,8 @@ test "a value in a slot that's now reserved moves, and the others stay" with sce
   with_tool(() => {
     expect run_keeping(maps, stages, "--reserve 2") == CommandResult { stdout }
     expect run_keeping(maps, stages, "--reserve {each(1, 0)}").stdout.ends_with(
-      "\nNo stage needs rebuilding.\n\n{maps.split_text("\n\n").list()[1..].join("\n\n")}"
+      "\nNo stage needs rebuilding, unless its own declarations changed.\n\n"
+        + maps.split_text("\n\n").list()[1..].join("\n\n")
     )
   })
 }

@@ -86,7 +86,7 @@ fn list_changes(
   stages = changes.to_rebuild(earlier, pipeline, interface, moved)
   text
     + if stages.is_empty() {
-      "No stage needs rebuilding.\n"
+      "No stage needs rebuilding, unless its own declarations changed.\n"
     } else {
       "Rebuild {stages.join(", ")}.\n"
     }

@@ -75,7 +75,7 @@ expect_exit 0 --slots 75000 producer consumer
 # The earlier maps can come from a pipe.
 sed -n '/^producer/,$p' out > first_maps
 cat first_maps | expect_exit 0 --slots 75000 --keep /dev/stdin producer consumer
-expect_text out 'No stage needs rebuilding.'
+expect_text out 'No stage needs rebuilding, unless its own declarations changed.'
 sed -n '/^producer/,$p' out | cmp - first_maps
 
 # Thousands of values have to be split, which is too many to try leaving out each in turn.

@@ -452,3 +452,43 @@ test "a value in a slot that's now reserved moves, and the others stay" with sce
     )
   })
 }
+
+test "an array that has grown stays if it has only grown into a place that's given up"
+    with scenarios {
+  before = """
+      b[i]    slot[0+i].xyz  smooth
+      d[i]    slot[4+i].zw   smooth
+      f       slot[6].zw     smooth
+      g[i].x  slot[0+i].w    smooth
+      g[i].y  slot[3+i].x    smooth
+      g[i].z  slot[3+i].y    smooth
+
+    """
+  maps = "Used 7 of 16 slots, which is the fewest possible.\nSplit g.\n\n"
+    + "producer p\n{before}\nconsumer c\n{before}"
+  stages = "producer p; out b vec3[4] indexed; out d vec2[3] indexed; out f vec2; "
+    + "out g vec3[5] indexed split; consumer c; in b vec3[4]; in d vec2[3]; in f vec2; in g vec3[5]"
+  after = """
+      b[i]    slot[8+i].xyz  smooth
+      d[i]    slot[0+i].xy   smooth
+      f       slot[6].zw     smooth
+      g[i].x  slot[0+i].w    smooth
+      g[i].y  slot[3+i].x    smooth
+      g[i].z  slot[3+i].y    smooth
+
+    """
+  stdout = """
+    Used 12 of 16 slots, which is the fewest with the kept places.
+    A fresh packing would use 9.
+    Split g.
+    Moved b.
+    Moved d.
+    Rebuild p, c.
+
+    producer p
+    {after}
+    consumer c
+    {after}
+    """
+  with_tool(() => { expect run_keeping(maps, stages) == CommandResult { stdout } })
+}

@@ -25,7 +25,8 @@
 12. No value lies in a reserved slot, or past the last slot of the grid.
 13. No value goes into a slot that the earlier maps say was reserved, unless I give a smaller
     `--reserve`.
-14. All of these rules hold with `--keep`, whatever is in its file.
+14. Outside a ring, no value moves because an array grew into its place.
+15. All of these rules hold with `--keep`, whatever is in its file.
 
 ## Other rules that a user would notice
 - It takes as few slots as it can, even if there are more. `--slots` decides only whether the values
@@ -77,7 +78,8 @@
 - A value that isn't kept is listed as moved even if it lands in the same parts.
 - If an array that was indexed now reaches the earlier place of another value that could stay, it
   has plainly grown. It then comes after all the others, whatever its name, and only stays if that
-  place was given up. Of several such arrays, the one that starts at the latest slot goes first.
+  place was given up. Such an array is settled after those that it has grown into, and otherwise the
+  one that starts at the latest slot goes first.
 - A kept value past the end of the grid is a shortage, and doesn't move. So is an indexed array that
   has grown past the last slot.
 - A value moves as a whole if any of it lay in a slot that's now reserved. The others keep their slot

@@ -161,8 +161,11 @@ Each number of a value that's still passed stays where it was, even if it was sp
 - It's split and that's no longer permitted, or it's now indexed and doesn't lie back to back.
 - Any of it lay in a slot that's now reserved.
 - `same` lines changed, so that two names can't both stay. In order of name, each stays if it can.
-- It was an indexed array, whose length the maps don't give, and has no room at today's length. It
-  never pushes out another value.
+- It was an indexed array, whose length the maps don't give, and has no room at today's length. If
+  it has grown into another value's earlier place, it stays only if that value moves anyway.
+- It's in a ring of arrays that have grown into each other, none of which has to move anyway. They
+  take turns, and each stays if it still has room. The one whose first line in the earlier maps has
+  the latest slot goes first, and a tie goes by name.
 
 The other values go around the kept ones, in free parts of a slot with their own blending mode or in
 any empty slot that isn't reserved. Slots are counted up to the last one in use. The blending modes
@@ -257,7 +260,7 @@ blending mode:
 | value, pipeline | Read the declarations |
 | link | Matches inputs with outputs, removes and merges |
 | entry, earlier | Read the earlier maps |
-| reuse, keep | Decide which values stay |
+| reuse, keep, growth | Decide which values stay |
 | pack, split, piece | Cut values into pieces, and decide which to split |
 | blocks, strip, skyline | Bound and search for an arrangement of rectangles |
 | floor, demand, gaps | Bound and search for one around the kept values |

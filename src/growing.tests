@@ -66,11 +66,30 @@ fn draw_value(edit rng: random.Rng, index: Int, slots: Int) -> Value {
   Value { name, first, columns, is_split, old_length, length, place: index, group: index }
 }
 
+// Rings are rare, except among split arrays that each grow a little.
+fn draw_split_array(edit rng: random.Rng, index: Int, slots: Int) -> Value {
+  first =
+    List.filled_by(2, _ => Cell { slot: rng.below(slots), part: rng.below(2), blend: "smooth" })
+  Value {
+    ..draw_value(edit rng, index, slots),
+    first,
+    columns: 1,
+    is_split: true,
+    old_length: 1,
+    length: 2 + rng.below(4) / 3,
+  }
+}
+
 fn draw(edit rng: random.Rng, with_duplicates: Bool) -> List<Value> {
-  slots = 4 + rng.below(10)
+  (slots, is_tangled) = (4 + rng.below(10), rng.below(2) == 0)
   var values = List<Value>(), taken = List<Cell>()
   for index in 0..5 + rng.below(25) {
-    var value = draw_value(edit rng, index, slots)
+    var value = if is_tangled and rng.below(10) > 0 {
+      draw_split_array(edit rng, index, slots)
+    } else {
+      draw_value(edit rng, index, slots)
+    }
+
     if with_duplicates and rng.below(8) == 0 and rng.choice(values) is some(twin) {
       length = twin.length.map(_ => value.length else 1)
       values.push(Value { ..twin, name: value.name, length, group: index })

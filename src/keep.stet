@@ -1,6 +1,8 @@
 // Decides which values stay where an earlier run put them.
 import sorted { SortedMap }
+import ./blocks { Spot }
 import ./earlier { Earlier }
+import ./growth
 import ./link { Varying }
 import ./piece { Cell, Placement, Span }
 import ./reuse
@@ -13,7 +15,7 @@ pub data Stay { place: Size, placements: List<Placement> }
 pub type Kept = Map<Size, Stay>
 
 // A name whose earlier place would do for its varying, if no other value were in the way.
-data Candidate { name: Text, owner: Size, stay: Stay }
+data Candidate { name: Text, owner: Size, blend: Blend, stay: Stay }
 
 pub fn choose(varyings: [Varying], earlier: Earlier, reserved: Size) -> Kept {
   if earlier.places.is_empty() { return Kept() }
@@ -23,19 +25,63 @@ pub fn choose(varyings: [Varying], earlier: Earlier, reserved: Size) -> Kept {
     for name in varying.names {
       place = unreserved_place(earlier, name, reserved) else continue
       placements = reuse.placements_at(earlier.places[place], varying) else continue
-      candidates.push(Candidate { name, owner, stay: Stay { place, placements } })
+      candidates.push(Candidate {
+        name,
+        owner,
+        blend: varying.blend,
+        stay: Stay { place, placements },
+      })
     }
   }
 
-  var kept = Kept(), taken = Lanes.new()
-  for candidate in take in_turn(candidates, earlier) {
-    if kept.has(candidate.owner) { continue }
-    if taken.add_all(candidate.stay.placements, varyings[candidate.owner].blend) {
-      kept[candidate.owner] = candidate.stay
+  (others, grown) = in_turn(candidates, earlier)
+  var keeper = Keeper { kept: Kept(), taken: Lanes.new() }
+  keeper.keep_each(others)
+  keeper.settle(grown)
+  keeper.kept
+}
+
+type Keeper { kept: Kept, taken: Lanes }
+
+// Each one stays if it has room.
+fn Keeper.keep_each(edit self, take candidates: List<Candidate>) {
+  for candidate in take candidates {
+    if @kept.has(candidate.owner) { continue }
+    if @taken.add_all(candidate.stay.placements, candidate.blend) {
+      @kept[candidate.owner] = candidate.stay
     }
   }
+}
 
-  kept
+// An array waits until all that it has grown into have stayed or moved. One that has to move anyway
+// may break a ring, so each group is looked at again when its turn comes.
+fn Keeper.settle(edit self, take grown: List<Candidate>) {
+  var waiting: List<List<Candidate>> = [grown]
+  while waiting.pop() is some(arrays) {
+    open = arrays.filter(each => @has_room(each))
+    groups = growth.groups(open.map(each => each.spots()))
+    if groups.size == 1 {
+      @keep_each(open)
+    } else {
+      for group in reverse groups { waiting.push(group.map(at => open[at])) }
+    }
+  }
+}
+
+// It leaves all as it was.
+fn Keeper.has_room(edit self, candidate: Candidate) -> Bool {
+  Candidate { owner, blend, stay, .. } = candidate
+  if @kept.has(owner) or not @taken.add_all(stay.placements, blend) { return false }
+  @taken.remove_all(stay.placements, blend)
+  true
+}
+
+fn Candidate.spots(self) -> List<Spot> {
+  @stay.placements.map(each => Spot {
+    shape: each.piece.shape(@blend),
+    slot: each.slot,
+    part: each.part,
+  })
 }
 
 // The index of a name's earlier place, unless any of that is now reserved.
@@ -65,11 +111,14 @@ pub fn Stay.end_slot(self) -> Size {
 }
 
 // They go in order of name. But an array that has grown into another's place mustn't push that out,
-// so those come last. Arrays grow toward later slots, so the ones that start there are settled
+// so those are returned apart, to come last. Of them, the one that starts at the latest slot is
 // first.
-fn in_turn(take candidates: List<Candidate>, earlier: Earlier) -> List<Candidate> {
+fn in_turn(
+  take candidates: List<Candidate>,
+  earlier: Earlier,
+) -> (List<Candidate>, List<Candidate>) {
   candidates.sort_by(each => each.name[..])
-  if earlier.places.all(place => place.stride is none) { return candidates }
+  if earlier.places.all(place => place.stride is none) { return (candidates, []) }
 
   var shown = Lanes.new()
   for candidate in candidates {
@@ -77,23 +126,21 @@ fn in_turn(take candidates: List<Candidate>, earlier: Earlier) -> List<Candidate
     for cell in place.cells { shown.add(Area.of_cell(cell), place.blend) }
   }
 
-  var settled = List<Candidate>(), grown = List<Candidate>()
+  var others = List<Candidate>(), grown = List<Candidate>()
   for candidate in take candidates {
-    blend = earlier.places[candidate.stay.place].blend
     was_indexed = earlier.places[candidate.stay.place].stride is not none
     if was_indexed
         and candidate.stay.placements.any(
-          each => shown.blocks(Area.of_later_elements(each), blend)
+          each => shown.blocks(Area.of_later_elements(each), candidate.blend)
         ) {
       grown.push(candidate)
     } else {
-      settled.push(candidate)
+      others.push(candidate)
     }
   }
 
   grown.sort_by(each => -earlier.places[each.stay.place].cells[0].slot)
-  settled.append(grown)
-  settled
+  (others, grown)
 }
 
 // Some parts of the slots `start..end`.
@@ -146,10 +193,7 @@ fn Lanes.add(edit self, area: Area, blend: Blend) {
 fn Lanes.add_all(edit self, placements: [Placement], blend: Blend) -> Bool {
   for at, placement in placements {
     if @blocks(Area.of_piece(placement), blend) {
-      for added in placements[..at] {
-        for part in added.part..added.end_part() { _ = @runs[lane(blend, part)].remove(added.slot) }
-      }
-
+      @remove_all(placements[..at], blend)
       return false
     }
 
@@ -157,4 +201,10 @@ fn Lanes.add_all(edit self, placements: [Placement], blend: Blend) -> Bool {
   }
 
   true
+}
+
+fn Lanes.remove_all(edit self, placements: [Placement], blend: Blend) {
+  for added in placements {
+    for part in added.part..added.end_part() { _ = @runs[lane(blend, part)].remove(added.slot) }
+  }
 }

@@ -63,6 +63,28 @@ test "a split array may grow into itself, and then leaves its place to others" {
   expect staying(lines, "a float[3]; b vec2[3] split") == "a"
 }
 
+test "of arrays that have grown into each other, the one that starts latest stays, or else the first" {
+  outputs = "a vec2[2] split; b vec2[2] split"
+  a = "a[i].x slot[0+i].x; a[i].y slot[1+i].y"
+  expect staying("{a}; b[i].x slot[1+i].x; b[i].y slot[0+i].y", outputs) == "b"
+  expect staying("{a}; b[i].x slot[0+i].y; b[i].y slot[1+i].x", outputs) == "a"
+}
+
+test "an array that has to move anyway breaks its ring" {
+  // a grows into b, b into c and d, and c into a.
+  lines = "a[i].x slot[2+i].x; a[i].y slot[5+i].z; b[i].x slot[3+i].x; b[i].y slot[0+i].y; "
+    + "c[i].x slot[4+i].z; c[i].y slot[1+i].y; d slot[4].x"
+  outputs = "a vec2[2] split; b vec2[2] split; c vec2[2] split"
+  expect staying(lines, outputs) == "c"
+  expect staying(lines, "{outputs}; d float") == "a d"
+}
+
+test "of grown arrays that are no longer duplicates, the first stays, whichever is longer" {
+  lines = "a[i] slot[0+i].x; b[i] slot[0+i].x; c[i] slot[1+i].x; d slot[9].x"
+  (a, b) = (each(2, 3), each(2, 3))
+  expect staying(lines, "a float[{a}]; b float[{b}]; c float[9]; d float") == "a d"
+}
+
 test "a value doesn't stay if any of it is in a reserved slot" {
   lines = "a[i] slot[1+i].x; b[0] slot[3].y; b[1] slot[2].y; c.x slot[4].z; c.y slot[3].z"
   outputs = "a float[9] indexed; b float[2]; c vec2 split"

@@ -1,0 +1,73 @@
+// Works out which arrays have grown into which, and so which have to be settled first.
+//
+// The maps don't give an indexed array's length. But arrays only grow toward later slots, so one
+// has grown into another just if a piece of it runs into the first slot of the other's piece.
+import graph
+import ./blocks { Spot }
+import ./value { Blend, parts_per_slot }
+
+data Reach { array: Int, spot: Spot }
+
+// Takes the pieces of each array at today's length, and returns groups of their indexes. A group is
+// a ring of arrays that have grown into each other, or else one array. It comes after the groups
+// that it has grown into. No array may have grown into itself.
+pub fn groups(arrays: [List<Spot>]) -> List<List<Int>> {
+  waits_for(arrays).strongly_connected_components().to_lists().filter_map(nodes => {
+    group = nodes.filter(node => node < arrays.size).sorted()
+    if group.is_empty() { none } else { group }
+  })
+}
+
+// An array leads to all that it has grown into, through a second node that stands for its growth.
+// Thousands may each have grown over all of the rest, so a piece only gets an edge from the last to
+// start of those that cover it. The others have grown over that one too, or began in its place.
+fn waits_for(arrays: [List<Spot>]) -> graph.Graph {
+  count = arrays.size
+  var edges = List<(Int, Int)>(), reaches = List<Reach>()
+  for array, spots in arrays {
+    edges.push((array, count + array))
+    for spot in spots { reaches.push(Reach { array, spot }) }
+  }
+
+  // For each blending mode and part, the pieces that may still cover it, in the order they started.
+  var open = List.filled(Blend.all.size, List.filled(parts_per_slot, List<Reach>()))
+  reaches.sort_by(each => (each.spot.slot, -each.spot.shape.height))
+  for starting in reaches.chunks_by(each => each.spot.slot) {
+    for Reach { array, spot } in starting {
+      for blend in Blend.all {
+        for part in 0..parts_per_slot {
+          if blend == spot.shape.blend and not (spot.part <= part < spot.part + spot.shape.width) {
+            continue
+          }
+
+          if covering(edit open[Int(blend)][part], spot.slot) is some(other) {
+            edges.push((count + other, array))
+          }
+        }
+      }
+    }
+
+    for reach in starting {
+      Spot { shape, slot, part } = reach.spot
+      for edit lane in open[Int(shape.blend)][part..part + shape.width] {
+        if covering(edit lane, slot) is some(other) {
+          edges.push((count + other, count + reach.array))
+        }
+
+        lane.push(reach)
+      }
+    }
+  }
+
+  graph.Graph.from_edges(2 * count, edges) else panic("each edge joins two of the nodes")
+}
+
+// The array of the last piece that reaches this slot. It forgets the later ones, which have ended.
+fn covering(edit lane: List<Reach>, slot: Size) -> Int? {
+  while lane.last() is some(last) {
+    if last.spot.slot + last.spot.shape.height > slot { return last.array }
+    _ = lane.pop()
+  }
+
+  none
+}

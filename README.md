@@ -249,6 +249,8 @@ blending mode:
 - With `--keep`: reading the earlier maps, and refusing bad ones. That a value moves only for one of
   the reasons above. That a stage which isn't listed has the same places, and what's said of dropped
   stages and a fresh packing. Tests change drawn pipelines again and again, keeping each run's places.
+- With `--keep`: that outside a ring, no value moves because an array grew into its place, and which
+  arrays of a ring stay. Tests compare that with a plain version, on arrays scattered over a grid.
 - With `--keep`: that "the fewest with the kept places" and a shortage's numbers and advice are true,
   and that each new split saves a slot. Neither the search around the kept values nor its counting is
   proved. Tests compare them with a brute-force search on up to six pieces of more than one part.

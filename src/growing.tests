@@ -211,3 +211,38 @@ test "outside a ring, no value moves because an array grew into its place" with 
   reasons = ["grew into itself", "duplicates", "grew into another", "ring"]
   expect reasons.filter(reason => (seen.get(reason) else 0) < 10) == []
 }
+
+// The plain version of README.md's rules, for values with no duplicates. It settles one value or
+// one ring at a time.
+fn plain_moves(values: [Value]) -> List<Bool> {
+  var is_open = List.filled(values.size, true), is_moved = copy is_open, taken = List<Cell>()
+  loop {
+    for at, value in values {
+      if value.overlaps_itself(value.length) or clash(value.cells(value.length), taken) {
+        is_open[at] = false
+      }
+    }
+
+    leads = chains(values, is_open)
+    open = List.filled_by(values.size, n => n).filter(n => is_open[n])
+    next = open.first_where(a => open.all(b => leads[b][a] or not leads[a][b])) else return is_moved
+    ring = open.filter(n => n == next or leads[next][n])
+    for at in ring.sorted_by(n => (-values[n].first[0].slot, values[n].name[..])) {
+      cells = values[at].cells(values[at].length)
+      is_open[at] = false
+      is_moved[at] = clash(cells, taken)
+      if not is_moved[at] { taken.append(cells) }
+    }
+  }
+}
+
+test "just the arrays that the plain version moves are listed as moved" with scenarios {
+  set_time_limit(240s)
+  var rng = random.new(2)
+  for _ in 0..3000 {
+    scenarios.run(main.main, autostart: false, () => {
+      values = draw(edit rng, false)
+      expect run(values) == plain_moves(values)
+    })
+  }
+}

@@ -66,6 +66,26 @@ sed 's/\[3\]/[2147483647]/' renamed | declare_all
 expect_exit 1 --slots 80000 --keep first_maps producer consumer
 expect_text err "Splitting more values wouldn't be enough."
 
+# Earlier maps of 20,000 split arrays. Their x's lie in order, and their y's in reverse. If they grow
+# by one, each has grown into the one before it, so every other one moves.
+awk 'BEGIN {
+  print "producer p"
+  for (i = 0; i < 20000; i++) {
+    print "a" i "[i].x slot[" 2 * i "+i].x smooth\na" i "[i].y slot[" 19999 - i "+i].y smooth"
+  }
+  print "consumer c"
+}' > chain_maps
+split_arrays() { seq 0 19999 | sed "s/.*/a& vec2[$1] indexed split/" | declare_all; }
+split_arrays 2
+expect_exit 0 --slots 80000 --keep chain_maps producer consumer
+[ "$(grep -c '^Moved a[0-9]*[13579]\.$' out)" -eq 10000 ]
+[ "$(grep -c '^Moved ' out)" -eq 10000 ]
+
+# If they're far longer, each has grown into all of the others, and just one of that ring stays.
+split_arrays 2147483647
+expect_exit 1 --slots 80000 --keep chain_maps producer consumer
+[ "$(grep ' kept ' err | awk '{ print $1 }')" = a19999 ]
+
 echo 'a vec3[100000]' | declare_all
 expect_exit 1 --slots 75000 producer consumer
 expect_text err 'They would fit with `split` on a.'

@@ -1,5 +1,6 @@
 // Runs the real main with --keep, on cases that are written out.
 import server/scenarios { CommandResult, run_command, write_file }
+import ./helpers { all_read }
 import ./main
 
 fn with_tool(scene: fn()) { scenarios.run(main.main, autostart: false, scene) }
@@ -491,4 +492,76 @@ test "an array that has grown stays if it has only grown into a place that's giv
     {after}
     """
   with_tool(() => { expect run_keeping(maps, stages) == CommandResult { stdout } })
+}
+
+// Packs some awkward values around k, and checks what's above the maps and the lines of each.
+fn expect_around_k(options: Str, above: Str, lines: Str) {
+  elements = List.filled_by(13, i => "  u[{i}] slot[{i}].xyzw smooth\n").join("")
+  before = "  k slot[13].z smooth\n{elements}  v slot[13].xy smooth\n"
+  maps = "Used 14 of 16 slots, which is the fewest possible.\n\nproducer p\n{before}\nconsumer c\n{before}"
+  outputs = "a vec2[8] indexed; b vec3 flat; c vec2 noperspective; d vec4; e vec3 flat; "
+    + "f vec2 split; g vec2[5] indexed; h vec4[6] indexed split; j vec3 split; k float; "
+    + "l float[7] indexed; m vec4 flat; n vec3 noperspective"
+  expect run_keeping(maps, all_read(outputs), "--slots 32 {options}")
+    == CommandResult { stdout: "{above}\n\nproducer p\n{lines}\nconsumer c\n{lines}" }
+}
+
+test "a split that may be needless says that the steps ran out" with scenarios {
+  above = """
+    Used 23 of 32 slots, which is the fewest with the kept places.
+    Split f.
+    Split h.
+    The search ran out of steps, so a larger --steps may split less.
+    Rebuild p, c.
+    """
+  lines = """
+      a[i]    slot[3+i].xy   smooth
+      b       slot[1].xyz    flat
+      c       slot[20].xy    noperspective
+      d       slot[21].xyzw  smooth
+      e       slot[19].xyz   flat
+      f.x     slot[10].z     smooth
+      f.y     slot[11].z     smooth
+      g[i]    slot[14+i].zw  smooth
+      h[i].x  slot[2+i].w    smooth
+      h[i].y  slot[8+i].w    smooth
+      h[i].z  slot[11+i].x   smooth
+      h[i].w  slot[11+i].y   smooth
+      j       slot[2].xyz    smooth
+      k       slot[13].z     smooth
+      l[i]    slot[3+i].z    smooth
+      m       slot[22].xyzw  flat
+      n       slot[0].xyz    noperspective
+
+    """
+  with_tool(() => expect_around_k("", above, lines))
+}
+
+test "with more steps, that split and that line are gone" with scenarios {
+  set_time_limit(120s)
+  above = """
+    Used 23 of 32 slots, which is the fewest with the kept places.
+    Split h.
+    Rebuild p, c.
+    """
+  lines = """
+      a[i]    slot[3+i].xy   smooth
+      b       slot[1].xyz    flat
+      c       slot[20].xy    noperspective
+      d       slot[21].xyzw  smooth
+      e       slot[19].xyz   flat
+      f       slot[11].xy    smooth
+      g[i]    slot[14+i].zw  smooth
+      h[i].x  slot[2+i].w    smooth
+      h[i].y  slot[8+i].w    smooth
+      h[i].z  slot[12+i].x   smooth
+      h[i].w  slot[12+i].y   smooth
+      j       slot[2].xyz    smooth
+      k       slot[13].z     smooth
+      l[i]    slot[3+i].z    smooth
+      m       slot[22].xyzw  flat
+      n       slot[0].xyz    noperspective
+
+    """
+  with_tool(() => expect_around_k("--steps 10000000", above, lines))
 }

@@ -1,8 +1,9 @@
 // Checks on drawn pipelines that nothing is split unless that saves a slot. It goes by the printed
 // maps, and uses none of the program's code but main.
 import random
-import server/scenarios { run_command }
-import ./drawn { Output, draw_outputs, fewest_slots, input_for, merged }
+import server/scenarios { run_command, write_file }
+import ./crowded { Block, Grid }
+import ./drawn { Output, blends, draw_outputs, fewest_slots, input_for, merged }
 import ./helpers { number_after }
 import ./main
 import ./printed { Finder, read_map }
@@ -180,4 +181,89 @@ test "however short the search is, it only splits if that beats keeping all whol
       expect saved >= 0 and text.contains("\nSplit ") == (saved > 0)
     }
   })
+}
+
+const ran_out = "The search ran out of steps, so a larger --steps may split less."
+
+fn blend_number(blend: Str) -> Int { blends.find(blend) else panic("no such mode") }
+
+// The fewest slots if this value were whole, and the others were cut just as they are. It's none if
+// that's too much for brute force.
+fn slots_if_whole(value: Output, runs: [Run], kept: Grid) -> Int? {
+  blocks: List<Block> = runs.flat_map(run => {
+    sizes = if run.value.name == value.name { run.whole() } else { run.blocks() }
+    sizes.map(((width, height)) => (width, height, blend_number(run.value.blend)))
+  })
+
+  if kept.is_empty() {
+    by_blend = blocks.group_by(block => block.2)
+    return by_blend.map((_, alike) => sweep.fewest_slots(alike.map(each => (each.0, each.1)))).sum()
+  }
+
+  if blocks.count(block => block.0 * block.1 > 1) > 7 { return none }
+  crowded.fewest_slots(kept, blocks)
+}
+
+// Packs the outputs, around those of the first `kept_groups` groups, and says what it found.
+fn check_warning(outputs: [Output], kept_groups: Int, steps: Int, edit rng: random.Rng) -> Str {
+  var options = "--slots 500 --steps {steps}"
+  if kept_groups > 0 {
+    earlier = outputs.filter(each => each.group < kept_groups)
+    write_file("old", run_command("--slots 500", input: input_for(earlier, edit rng)).stdout)
+    options.add(" --keep old")
+  }
+
+  text = run_command(options, input: input_for(outputs, edit rng)).stdout
+  map = read_map(text, "producer p", outputs)
+  var kept = Grid(), runs = List<Run>(), newly_split = List<Output>()
+  for value in merged(outputs) {
+    if value.group < kept_groups {
+      for number, place in map {
+        if number.0 == value.name { kept[(place.slot, place.part)] = blend_number(place.blend) }
+      }
+    } else {
+      runs.append(runs_of(value, Finder { map, name: value.name }))
+      if text.contains("\nSplit {value.names(outputs).join(" = ")}.\n") { newly_split.push(value) }
+    }
+  }
+
+  lines = text.lines()
+  warning = lines.find(ran_out)
+  if warning is some(at) {
+    expect newly_split.size > 0 and steps < 1_000_000 and text.count(ran_out) == 1
+    expect lines.find_last_where(line => line.starts_with("Split ")) == at - 1
+  }
+
+  used = number_after(text, "Used ")
+  if newly_split.any(value => slots_if_whole(value, runs, kept) is some(slots) and slots <= used) {
+    expect warning is not none
+    return "needless"
+  }
+
+  if newly_split.is_empty() { "no new split" } else if warning is none { "sure" } else { "unsure" }
+}
+
+test "if a newly split value could have stayed whole, the run says that the steps ran out"
+    with scenarios {
+  set_time_limit(240s)
+  kept_groups = each(0, 3)
+  var rng = random.new(4), seen = Map<Text, Int>()
+  for _ in 0..3000 {
+    scenarios.run(main.main, autostart: false, () => {
+      // Two blending modes, so that slots which one wastes can make the other's split needless.
+      outputs = draw_outputs(edit rng, 5 + rng.below(6), 3).map(each => Output {
+        ..if each.group % 2 == 0 {
+          Output { ..each, may_split: true }
+        } else {
+          each.made_awkward()
+        },
+        blend: if each.group % 4 < 3 { "flat" } else { each.blend },
+      })
+
+      steps = [0, 0, 2, 8, 1_000_000][rng.below(5)]
+      seen.increment(check_warning(outputs, kept_groups, steps, edit rng))
+    })
+  }
+
+  expect ["needless", "no new split", "sure"].filter(kind => (seen.get(kind) else 0) < 10) == []
 }

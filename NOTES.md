@@ -26,7 +26,9 @@
 13. No value goes into a slot that the earlier maps say was reserved, unless I give a smaller
     `--reserve`.
 14. Outside a ring, no value moves because an array grew into its place.
-15. All of these rules hold with `--keep`, whatever is in its file.
+15. If a newly split value could have stayed whole in as few slots, without splitting any other
+    further, I'm told that the steps ran out.
+16. All of these rules hold with `--keep`, whatever is in its file.
 
 ## Other rules that a user would notice
 - It takes as few slots as it can, even if there are more. `--slots` decides only whether the values
@@ -49,8 +51,10 @@
 - When something has to be split, larger values are kept whole first, and then earlier names. Each
   element of an array that isn't indexed counts as a value here, so two values may be split where
   more elements of one would do. A matrix keeps whole columns where it can, and a vector is cut into
-  single numbers. If the search runs out of steps, more of the permitted values may be split than
-  was necessary.
+  single numbers.
+- The line about splitting less is also printed if the doubt is only over a column of a matrix that
+  has to be split anyway, or over a slot that another blending mode might spare. It isn't printed if
+  the steps ran out but each new split was still shown to be needed.
 - An indexed array is split lengthwise, so each piece has all of the elements, one slot apart.
 - Only arrays can be `indexed`. A matrix whose columns are picked at run time shouldn't be `split`.
 - The splits that a shortage suggests are enough to fit, and none of them could be left out. A

@@ -59,8 +59,8 @@ one's code, such as `U+00A0` for a no-break space, or `U+FFFD` for bytes that ar
 - **`indexed`** says that this stage indexes the array at run time. Its elements then lie back to
   back, equally spaced for every stage. The elements of other arrays go wherever there's room.
 - **`split`**, on an output, permits cutting up its vectors and matrices, which is done only to save
-  a slot. Otherwise a vector lies in neighboring parts of one slot, and a matrix's columns lie in the
-  same parts of consecutive slots.
+  a slot, unless the run says that the steps ran out. Otherwise a vector lies in neighboring parts of
+  one slot, and a matrix's columns lie in the same parts of consecutive slots.
 
 ## Reading the maps
 
@@ -90,6 +90,11 @@ That input gives these. A slot's parts are x, y, z and w, and `i` stands for any
 
     consumer outline
       decal_uv     slot[4].xy       noperspective
+
+If the steps ran out before it could tell that each new split is needed, this line follows the
+`Split` lines. A run with `--keep` would keep those splits, so try more steps first.
+
+    The search ran out of steps, so a larger --steps may split less.
 
 A place depends on all of the stages and on `--steps`. So run it once over the whole set, and build
 each stage from that run's maps. After a change, either rebuild them all or use `--keep`.
@@ -240,6 +245,9 @@ blending mode:
 - Each number, reason and row in a shortage's message, against that second search.
 - That each split saves a slot, and that larger values and then earlier names are kept whole first.
   Each element of an array that isn't indexed counts as a value here.
+- That if a newly split value could have stayed whole in as few slots, without splitting any other
+  further, the run says that more steps may split less. It never does if the steps didn't run out, or
+  if no split is new.
 - That suggested splits work, that none of them could be left out, and that "Splitting more values
   wouldn't be enough" is true. Each suggestion is also packed before it's printed.
 - That neither the order of the declarations nor `--slots` affects any place.

@@ -62,6 +62,26 @@ test "a packing that may not be the tightest says so" with scenarios {
   })
 }
 
+fn above_the_maps(options: Str, outputs: Str) -> Text {
+  Text(run_command(options, input: all_read(outputs).replace(";", "\n")).stdout.cut_text("\n\n").0)
+}
+
+test "a split is in doubt if another blending mode may have a slot to spare" with scenarios {
+  with_tool(() => {
+    (awkward, flat) = ("a mat3x2; b mat3x2; c mat2[3]", "d mat3 flat; e vec3 flat split")
+    expect above_the_maps("--steps 0", flat)
+      == "Used 3 of 16 slots, which is the fewest possible.\nSplit e."
+
+    // Ten slots would do with e whole.
+    expect above_the_maps("", "{awkward}; {flat.replace(" split", "")}").starts_with("Used 10 ")
+    expect above_the_maps("--steps 0", "{awkward}; {flat}") == """
+      Used 10 of 16 slots. The search ran out of steps before it could rule out 9.
+      Split e.
+      The search ran out of steps, so a larger --steps may split less.
+      """
+  })
+}
+
 test "bad input prints no maps" with scenarios {
   with_tool(() => {
     expect run_command("nothing") == refusal("nothing: no such file or folder")

@@ -16,8 +16,9 @@ import ./value { Blend }
 // lie in the first `reserved` of them.
 pub data Limits { slots: Size, steps: Size, reserved: Size = 0 }
 
-// No layout with the kept places has fewer slots than `least`.
-pub data Packing { layout: Layout, least: Size, kept: Kept }
+// No layout with the kept places has fewer slots than `least`. `may_split_less` says that the steps
+// ran out before the search could tell that each new split is needed.
+pub data Packing { layout: Layout, least: Size, kept: Kept, may_split_less: Bool }
 
 // What one blending mode needs. `members` are indexes of varyings.
 pub data Need { blend: Blend, members: List<Size>, bound: Bound }
@@ -64,6 +65,7 @@ pub fn pack(varyings: [Varying], limits: Limits, earlier: Earlier = Earlier {}) 
   }
 
   var placements = List.filled(varyings.size, List<Placement>()), slots = reserved
+  var plans = List<Plan>()
   if kept.is_empty() {
     for edit need in needs {
       items = need.members.flat_map(owner => whole_items(varyings[owner], owner))
@@ -71,6 +73,7 @@ pub fn pack(varyings: [Varying], limits: Limits, earlier: Earlier = Earlier {}) 
       place(plan, slots, edit placements)
       need.bound = plan.bound
       slots += plan.arrangement.slots
+      plans.push(plan)
     }
   } else {
     for owner, stay in kept {
@@ -81,6 +84,7 @@ pub fn pack(varyings: [Varying], limits: Limits, earlier: Earlier = Earlier {}) 
     plan = split.plan(items, limits.steps, floor_of(varyings, kept, reserved))
     place(plan, reserved, edit placements)
     (slots, around_kept) = (reserved + plan.arrangement.slots, reserved + plan.bound.slots)
+    plans.push(plan)
   }
 
   if slots > limits.slots {
@@ -89,7 +93,18 @@ pub fn pack(varyings: [Varying], limits: Limits, earlier: Earlier = Earlier {}) 
 
   checked = Layout.checked(copy varyings, placements, reserved, slots)
     else panic("the packing broke a rule")
-  Packing { layout: checked, least: max(least_slots(needs, reserved), around_kept), kept }
+  least = max(least_slots(needs, reserved), around_kept)
+  Packing { layout: checked, least, kept, may_split_less: has_doubtful_split(plans) }
+}
+
+// A split that one blending mode needs is still in doubt if another mode might spare it a slot.
+fn has_doubtful_split(plans: [Plan]) -> Bool {
+  slack = plans.sum(plan => plan.slack())
+  plans.any(plan => match plan.splits {
+    :unsplit => false
+    :needed => slack > plan.slack()
+    :doubtful => true
+  })
 }
 
 // Whether a search finds room for the varyings. It's quicker than packing them, since it doesn't

@@ -33,6 +33,10 @@ pub fn report(
     if packing.layout.is_split(index) { text.add("Split {varying.names.join(" = ")}.\n") }
   }
 
+  if packing.may_split_less {
+    text.add("The search ran out of steps, so a larger --steps may split less.\n")
+  }
+
   if earlier.is_given() {
     text.add(list_changes(earlier, pipeline, interface, packing))
   }

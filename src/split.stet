@@ -12,8 +12,21 @@ import ./value { Blend }
 // A piece, and the index of the varying that it's from.
 pub data Item { owner: Size, piece: Piece, blend: Blend, may_split: Bool }
 
+pub type Splits =
+  | unsplit   // Every item is whole.
+  | needed    // Joining any item that's split would take more slots than the arrangement has.
+  | doubtful  // The steps ran out before the search could tell that.
+
 // The arrangement has a spot for each item. No way of splitting them beats the bound.
-pub data Plan { items: List<Item>, arrangement: Arrangement, bound: Bound }
+pub data Plan {
+  items: List<Item>,
+  arrangement: Arrangement,
+  bound: Bound,
+  splits: Splits = :unsplit,
+}
+
+// How many of its slots a longer search might save.
+pub fn Plan.slack(self) -> Int { @arrangement.slots - @bound.slots }
 
 // With no floor, the items have to be of one blending mode.
 pub fn plan(take items: List<Item>, steps: Size, floor: Floor? = none) -> Plan {
@@ -35,7 +48,7 @@ pub fn plan(take items: List<Item>, steps: Size, floor: Floor? = none) -> Plan {
     if atoms.arrangement.slots < unsplit.arrangement.slots {
       var joiner = Joiner { blocks: finest, arrangement: atoms.arrangement, steps, floor }
       joined = joiner.join_all(items)
-      return Plan { items: joined, arrangement: joiner.arrangement, bound }
+      return Plan { items: joined, arrangement: joiner.arrangement, bound, splits: joiner.splits }
     }
   }
 
@@ -67,7 +80,15 @@ fn Item.is_like(self, other: Item) -> Bool {
 }
 
 // The arrangement always holds just these blocks, and never grows.
-type Joiner { blocks: Blocks, arrangement: Arrangement, steps: Size, floor: Floor? }
+type Joiner {
+  blocks: Blocks,
+  arrangement: Arrangement,
+  steps: Size,
+  floor: Floor?,
+  splits: Splits = :unsplit,
+}
+
+type Joining = joined | impossible | gave_up
 
 // Takes items whose divisible ones are arranged as atoms, and returns the pieces that they end up
 // in. Large items are joined first, and a matrix that can't be whole may still keep whole columns.
@@ -98,29 +119,38 @@ fn Joiner.join_in_order(edit self, items: [Item], edit done: List<Item>) -> List
     + @join_in_order(rest.filter(item => not item.is_like(misfit)), edit done)
 }
 
-// Joins as many of the first items as it can, and returns how many.
+// Joins as many of the first items as it can, and returns how many. The next one stays split, and
+// that's only known to be needed if the last try that failed was ruled out.
 fn Joiner.join_most(edit self, items: [Item]) -> Size {
-  if @join(items) { return items.size }
+  var failure = @join(items)
+  if failure == :joined { return items.size }
 
   var joined: Size = 0, too_many = items.size
   while too_many - joined > 1 {
     middle = (joined + too_many) / 2
-    if @join(items[joined..middle]) { joined = middle } else { too_many = middle }
+    outcome = @join(items[joined..middle])
+    if outcome == :joined { joined = middle } else { (too_many, failure) = (middle, outcome) }
   }
 
+  @splits = if failure == :gave_up or @splits == :doubtful { :doubtful } else { :needed }
   joined
 }
 
 // Changes nothing but the steps if the joined pieces aren't found to fit.
-fn Joiner.join(edit self, items: [Item]) -> Bool {
+fn Joiner.join(edit self, items: [Item]) -> Joining {
   var joined = copy @blocks
   for item in items {
     joined.remove(item.atom_shape(), item.piece.atom_count())
     joined.add(item.shape(), 1)
   }
 
-  :found(arrangement) = strip.fit(joined, @arrangement.slots, edit @steps, @floor) else return false
-  @blocks = joined
-  @arrangement = arrangement
-  true
+  match strip.fit(joined, @arrangement.slots, edit @steps, @floor) {
+    :found(arrangement) => {
+      @blocks = joined
+      @arrangement = arrangement
+      :joined
+    }
+    :impossible => :impossible
+    :gave_up => :gave_up
+  }
 }

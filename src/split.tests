@@ -250,7 +250,7 @@ test "if a newly split value could have stayed whole, the run says that the step
   var rng = random.new(4), seen = Map<Text, Int>()
   for _ in 0..3000 {
     scenarios.run(main.main, autostart: false, () => {
-      // Two blending modes, so that slots which one wastes can make the other's split needless.
+      // Most have one blending mode, so that they compete for its slots.
       outputs = draw_outputs(edit rng, 5 + rng.below(6), 3).map(each => Output {
         ..if each.group % 2 == 0 {
           Output { ..each, may_split: true }

@@ -11,7 +11,10 @@ packs the rest by bounded search. It prints a matching map for every stage, or e
 It reads any number of files, so each stage can have its own, or else standard input. A named file
 that declares no stage is refused, so a consumer that reads nothing still needs its `consumer` line.
 Standard input is one text, so an empty file that was joined into it can't be seen, and the values
-that only its stage reads would be removed. **Naming the files is safer.**
+that only its stage reads would be removed. Nor can a missing line ending be seen. If one file ends in
+`# end` with no line ending, the next one's `consumer lit` becomes part of that comment. Then lit gets
+no map, its inputs go to the consumer before it, and the exit code is still 0. **Naming the files is
+safer.**
 
 `--slots N` is the size of the grid (16 by default). `--steps N` is how many moves a search may take
 back (a million by default), and each blending mode gets up to three searches. Finding splits to

@@ -188,6 +188,19 @@ test "standard input isn't a named file, whatever a file is called" with scenari
   })
 }
 
+test "a comment with no line ending hides the next file's stage, unless the files are named"
+    with scenarios {
+  with_tool(() => {
+    first = "producer p\nout a vec4\nout b vec4\nconsumer shadow\nin a vec4\n# end"
+    second = "consumer lit\nin b vec4\n"
+    write_file("first", first)
+    write_file("second", second)
+    (a, b) = ("  a  slot[0].xyzw  smooth\n", "  b  slot[1].xyzw  smooth\n")
+    expect run_command("first second").stdout.ends_with("\nconsumer shadow\n{a}\nconsumer lit\n{b}")
+    expect run_command("", input: first + second).stdout.ends_with("\nconsumer shadow\n{a}{b}")
+  })
+}
+
 test "a byte-order mark is skipped where files were joined" with scenarios {
   with_tool(() => {
     input = "\u{feff}producer p\n  out a vec4\n  out b vec2\n"

@@ -1,10 +1,7 @@
 # Notes
 
 ## Open questions about the spec
-1. With `--keep`, what should happen to a value whose earlier place is now reserved? It can't stay,
-   so I took it that it moves, like any value whose place now breaks a rule. It's listed as moved,
-   and its stages for rebuilding. The other choice is a shortage, as for a kept value past the end
-   of the grid, but no `--slots` could cure that one.
+None.
 
 ## Rules that must always hold
 1. Every consumer finds each value that it reads exactly where the producer puts it.
@@ -86,8 +83,9 @@
   one that starts at the latest slot goes first.
 - A kept value past the end of the grid is a shortage, and doesn't move. So is an indexed array that
   has grown past the last slot.
-- A value moves as a whole if any of it lay in a slot that's now reserved. The others keep their slot
-  numbers, whatever `--reserve` was or is. Slots that are no longer reserved are empty like any other.
+- A value whose earlier place is now reserved, even in part, moves as a whole. It's listed as moved,
+  and its stages for rebuilding. The others keep their slot numbers, whatever `--reserve` was or is.
+  Slots that are no longer reserved are empty like any other.
 - A `Reserved` line only counts if a run could have printed it, apart from padding and a byte-order
   mark at its start. Of several, the largest count is named. A missing `--reserve` is reported after
   any other mistake, and before a shortage.

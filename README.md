@@ -167,7 +167,7 @@ the next run. Don't send the output straight to old.maps, which the shell would 
 Each number of a value that's still passed stays where it was, even if it was split, unless:
 - The maps show that its blending mode, rows, columns or array length changed.
 - It's split and that's no longer permitted, or it's now indexed and doesn't lie back to back.
-- Any of it lay in a slot that's now reserved.
+- Any of it lay in a slot that's now reserved. It then moves as a whole.
 - `same` lines changed, so that two names can't both stay. In order of name, each stays if it can.
 - It was an indexed array, whose length the maps don't give, and has no room at today's length. If
   it has grown into another value's earlier place, it stays only if that value moves anyway.

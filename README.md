@@ -60,10 +60,18 @@ one's code, such as `U+00A0` for a no-break space, or `U+FFFD` for bytes that ar
 - **A blending mode** is `smooth`, `noperspective`, one of those with `-centroid` or `-sample`, or
   `flat`. The default is `smooth`, except for whole numbers, which are always `flat`.
 - **`indexed`** says that this stage indexes the array at run time. Its elements then lie back to
-  back, equally spaced for every stage. The elements of other arrays go wherever there's room.
+  back, in the same parts of each slot, for every stage. Each element of any other array goes wherever
+  there's room, and that isn't a split. Only an array can be `indexed`.
 - **`split`**, on an output, permits cutting up its vectors and matrices, which is done only to save
   a slot, unless the run says that the steps ran out. Otherwise a vector lies in neighboring parts of
-  one slot, and a matrix's columns lie in the same parts of consecutive slots.
+  one slot, and a matrix's columns lie in the same parts of consecutive slots. Larger values are kept
+  whole first, and then earlier names. Each element of an array that isn't indexed counts as a value
+  here, so two values may be split where more elements of one would do.
+
+**Flat whole numbers and flat fractions may share a slot,** so a stage may have to cast the bits.
+
+**Don't give `split` to a matrix whose columns are picked at run time.** A stage can't declare that it
+does so, and a shortage may suggest splitting such a matrix, which would be wrong.
 
 ## Reading the maps
 
@@ -99,8 +107,9 @@ If the steps ran out before it could tell that each new split is needed, this li
 
     The search ran out of steps, so a larger --steps may split less.
 
-A place depends on all of the stages and on `--steps`. So run it once over the whole set, and build
-each stage from that run's maps. After a change, either rebuild them all or use `--keep`.
+The values take as few slots as the search can find, even if there are more, so `--slots` decides only
+whether they fit. A place depends on all of the stages and on `--steps`. So run it once over the whole
+set, and build each stage from that run's maps. After a change, either rebuild them all or use `--keep`.
 
 ## Leaving the first slots to the renderer
 
@@ -187,9 +196,9 @@ are searched together.
 | `Rebuild skin, lit.` | Each is new, has gained or lost a value, or has one that moved. |
 | `No stage needs rebuilding, unless its own declarations changed.` | There's no such stage. |
 
-A kept value never moves to make room, so an indexed array that grows past the last slot is a
-shortage. A shortage marks the values that are kept, and says `They would fit without --keep.` if
-they would.
+A kept value never moves to make room, so one that lies past the last slot is a shortage, and so is an
+indexed array that grows past it. A shortage marks the values that are kept, and says
+`They would fit without --keep.` if they would.
 
 If the earlier maps have a `Reserved` line, `--reserve` has to be given, or the run is refused with
 exit code 2. Any count will do, and a smaller one, even 0, gives slots back to the values.

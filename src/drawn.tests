@@ -32,6 +32,8 @@ pub const blends = [
   "flat",
 ]
 
+pub fn blend_number(blend: Str) -> Int { blends.find(blend) else panic("no such mode") }
+
 pub fn draw_outputs(edit rng: random.Rng, count: Int, longest: Int) -> List<Output> {
   // Most values have one blending mode, so that they compete for its slots.
   usual_blend = blends[rng.below(blends.size)]

@@ -2,7 +2,7 @@
 // It goes part by part, knows the earlier lengths, and uses none of the program's code but main.
 import random
 import server/scenarios { run_command, write_file }
-import ./main
+import ./command { with_tool }
 
 data Cell { slot: Int, part: Int, blend: Text }
 
@@ -196,7 +196,7 @@ test "outside a ring, no value moves because an array grew into its place" with 
   set_time_limit(240s)
   var rng = random.new(1), seen = Map<Text, Int>()
   for round in 0..3000 {
-    scenarios.run(main.main, autostart: false, () => {
+    with_tool(() => {
       values = draw(edit rng, round % 2 == 0)
       is_moved = run(values)
       for at in 0..values.size {
@@ -240,7 +240,7 @@ test "just the arrays that the plain version moves are listed as moved" with sce
   set_time_limit(240s)
   var rng = random.new(2)
   for _ in 0..3000 {
-    scenarios.run(main.main, autostart: false, () => {
+    with_tool(() => {
       values = draw(edit rng, false)
       expect run(values) == plain_moves(values)
     })

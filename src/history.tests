@@ -3,13 +3,11 @@
 // main.
 import random
 import server/scenarios { CommandResult, run_command, write_file }
+import ./command { plenty, with_tool }
 import ./crowded { Block, Grid }
-import ./drawn { Output, blends, draw_outputs, input_for, merged, permitting, stages }
+import ./drawn { Output, blend_number, draw_outputs, input_for, merged, permitting, stages }
 import ./helpers { number_after }
-import ./main
 import ./printed { Finder, check_rules, read_map }
-
-const plenty = 1_000_000
 
 const nothing_to_rebuild = "No stage needs rebuilding, unless its own declarations changed."
 
@@ -71,14 +69,15 @@ fn is_spaced(cells: Cells, size: Int, stride: Int) -> Bool {
   }
 }
 
-fn blend_number(output: Output) -> Int { blends.find(output.blend) else panic("no such mode") }
-
 // Adds the cells, and says whether there was room for them.
 fn occupy(edit grid: Grid, output: Output, cells: Cells) -> Bool {
   var has_room = true
   for (slot, part) in cells {
-    if not crowded.has_room(grid, (1, 1, blend_number(output)), slot, part) { has_room = false }
-    grid[(slot, part)] = blend_number(output)
+    if not crowded.has_room(grid, (1, 1, blend_number(output.blend)), slot, part) {
+      has_room = false
+    }
+
+    grid[(slot, part)] = blend_number(output.blend)
   }
 
   has_room
@@ -179,7 +178,7 @@ fn fewest_around(now: Run, kept: [Output], others: [Output]) -> Int? {
   crowded.put(edit grid, (4, now.reserved, 0), 0, 0)
   for output in kept { _ = occupy(edit grid, output, now.cells(output)) }
   blocks: List<Block> = others.flat_map(value => {
-    value.blocks().map(((width, height)) => (width, height, blend_number(value)))
+    value.blocks().map(((width, height)) => (width, height, blend_number(value.blend)))
   })
 
   if blocks.count(block => block.0 * block.1 > 1) > 6 {
@@ -303,7 +302,7 @@ fn Checker.new(seed: u64) -> Checker {
 
 test "all that a run with --keep prints is true, after any changes" (seed: u64) with scenarios {
   set_time_limit(120s)
-  scenarios.run(main.main, autostart: false, () => {
+  with_tool(() => {
     var checker = Checker.new(seed)
     checker.begin()
     for _ in 0..3 { checker.check_next() }
@@ -315,7 +314,7 @@ test "each reason to keep or move a value is drawn, and each kind of summary and
   set_time_limit(240s)
   var checker = Checker.new(1)
   for _ in 0..150 {
-    scenarios.run(main.main, autostart: false, () => {
+    with_tool(() => {
       checker.begin()
       for _ in 0..8 { checker.check_next() }
     })
@@ -331,7 +330,7 @@ test "it's all true as slots are reserved and given back, too" with scenarios {
   set_time_limit(240s)
   var checker = Checker.new(3)
   for _ in 0..150 {
-    scenarios.run(main.main, autostart: false, () => {
+    with_tool(() => {
       checker.begin()
       for _ in 0..8 {
         if checker.rng.below(2) == 0 { checker.reserved = checker.rng.below(5) }
@@ -354,7 +353,7 @@ fn edited(text: Str, edit rng: random.Rng) -> Text {
 test "no value goes into a slot that was reserved, unless a smaller --reserve is given" (seed: u64)
     with scenarios {
   set_time_limit(120s)
-  scenarios.run(main.main, autostart: false, () => {
+  with_tool(() => {
     var checker = Checker.new(seed)
     reserved = [0, 1, 2 + checker.rng.below(9), 1000 + checker.rng.below(2000)][seed % 4]
     checker.reserved = reserved
@@ -402,7 +401,7 @@ test "damaged maps are refused by name, or else every rule still holds" with sce
   set_time_limit(240s)
   var checker = Checker.new(2), accepted = 0
   for _ in 0..1500 {
-    scenarios.run(main.main, autostart: false, () => {
+    with_tool(() => {
       checker.begin()
       checker.before.text = damaged(checker.before.text, edit checker.rng)
       var outputs = copy checker.before.outputs

@@ -1,16 +1,7 @@
 // Runs the real main with --keep, on cases that are written out.
-import server/scenarios { CommandResult, run_command, write_file }
+import server/scenarios { CommandResult, run_command }
+import ./command { above_the_maps, refusal, run_keeping, with_tool }
 import ./helpers { all_read }
-import ./main
-
-fn with_tool(scene: fn()) { scenarios.run(main.main, autostart: false, scene) }
-
-// The declarations are separated by semicolons, to keep the tests short.
-fn run_keeping(maps: Str, stages: Str, options: Str = "") -> CommandResult {
-  write_file("old.maps", maps)
-  write_file("stages.pack", stages.replace(";", "\n"))
-  run_command("--keep old.maps {options} stages.pack")
-}
 
 test "a new value goes beside the kept ones, and only its stages are rebuilt" with scenarios {
   maps = """
@@ -299,10 +290,6 @@ test "a shortage says if the values would fit without --keep" with scenarios {
   })
 }
 
-fn refusal(message: Str) -> CommandResult {
-  CommandResult { exit_code: 2, stderr: "slotpack: {message}\n" }
-}
-
 const one_value = "producer skin; out pos vec4; consumer lit; in pos vec4"
 
 test "bad earlier maps are refused, but only after the declarations' mistakes" with scenarios {
@@ -318,19 +305,16 @@ test "bad earlier maps are refused, but only after the declarations' mistakes" w
   })
 }
 
-fn above_the_maps(maps: Str, stages: Str) -> Text {
-  Text(run_keeping(maps, stages).stdout.cut_text("\n\n").0)
-}
-
 test "a stage is new if it has another name or another role" with scenarios {
   with_tool(() => {
     first_line = "Used 1 of 16 slots, which is the fewest with the kept places."
     pos = "pos slot[0].xyzw smooth"
-    expect above_the_maps("producer lit\n{pos}\nconsumer skin\n{pos}", one_value)
+    expect above_the_maps(run_keeping("producer lit\n{pos}\nconsumer skin\n{pos}", one_value))
       == "{first_line}\nRebuild skin, lit."
-    expect above_the_maps("producer z\n{pos}\nconsumer lit\n{pos}\nconsumer a", one_value)
-      == "{first_line}\nDropped a.\nDropped z.\nRebuild skin."
-    expect above_the_maps("producer skin\nconsumer lit", one_value)
+    expect above_the_maps(
+      run_keeping("producer z\n{pos}\nconsumer lit\n{pos}\nconsumer a", one_value)
+    ) == "{first_line}\nDropped a.\nDropped z.\nRebuild skin."
+    expect above_the_maps(run_keeping("producer skin\nconsumer lit", one_value))
       == "{first_line}\nRebuild skin, lit."
   })
 }
@@ -339,7 +323,7 @@ test "a value that has changed is listed as moved, even if it lands in the same 
     with scenarios {
   with_tool(() => {
     pos = "pos slot[0].xyzw flat"
-    expect above_the_maps("producer skin\n{pos}\nconsumer lit\n{pos}", one_value)
+    expect above_the_maps(run_keeping("producer skin\n{pos}\nconsumer lit\n{pos}", one_value))
       .ends_with("\nMoved pos.\nRebuild skin, lit.")
   })
 }
@@ -400,7 +384,7 @@ test "maps with the old line about rebuilding can still be kept" with scenarios 
 test "earlier maps may have a value that no consumer reads, and it's kept" with scenarios {
   with_tool(() => {
     maps = "producer skin\npos slot[1].xyzw smooth\nconsumer shadow"
-    expect above_the_maps(maps, "{one_value}; consumer shadow") == """
+    expect above_the_maps(run_keeping(maps, "{one_value}; consumer shadow")) == """
       Used 2 of 16 slots, which is the fewest with the kept places.
       A fresh packing would use 1.
       Rebuild lit.

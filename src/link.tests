@@ -1,11 +1,12 @@
 import ./helpers { pipeline_of }
 
-fn varyings_of(lines: Str) -> List<Varying> { link(pipeline_of("producer p; {lines}")).varyings }
+// The lines follow `producer p`, and are separated by semicolons.
+fn linked(lines: Str) -> List<Varying> { link(pipeline_of("producer p; {lines}")).varyings }
 
-fn names_of(lines: Str) -> List<Text> { varyings_of(lines).map(each => each.names.join("=")) }
+fn names_of(lines: Str) -> List<Text> { linked(lines).map(each => each.names.join("=")) }
 
 fn mistake_in(lines: Str) -> Text {
-  _ = varyings_of(lines) catch mistake { return mistake.text() }
+  _ = linked(lines) catch mistake { return mistake.text() }
   "none"
 }
 
@@ -27,13 +28,12 @@ test "a merged array is indexed if any stage indexes it under any name" {
   marks = List.filled_by(4, i => if i == at { "indexed" } else { "" })
   outputs = "out a vec2[2] {marks[0]}; out b vec2[2] {marks[1]}; same a b"
   inputs = "consumer x; in a vec2[2] {marks[2]}; consumer y; in b vec2[2] {marks[3]}"
-  expect varyings_of("{outputs}; {inputs}")[0].is_indexed == (at < 4)
+  expect linked("{outputs}; {inputs}")[0].is_indexed == (at < 4)
 }
 
 test "a merged value may be split only if all of its names permit that" {
   (a, b) = (each("", "split"), each("", "split"))
-  varyings =
-    varyings_of("out a vec2 {a}; out b vec2 {b}; same a b; consumer x; in a vec2; in b vec2")
+  varyings = linked("out a vec2 {a}; out b vec2 {b}; same a b; consumer x; in a vec2; in b vec2")
   expect varyings[0].may_split == (a == "split" and b == "split")
 }
 

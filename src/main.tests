@@ -1,26 +1,23 @@
 // These tests run the real main on a simulated machine.
 import server/scenarios { CommandResult, run_command, start_command, write_file }
+import ./command { above_the_maps, refusal, run_with, with_tool }
 import ./helpers { all_read }
 
 const skin: [u8] = embed "../examples/skin.pack"
 const skin_maps: [u8] = embed "../examples/skin.out"
 
-fn with_tool(scene: fn()) {
+fn with_samples(scene: fn()) {
   files: List<(Str, [u8])> = [
     ("skin.pack", skin),
     ("vertex", "producer v\nout bones mat2x3[3]\nout tint vec2[2]\n"),
     ("pixel", "consumer p\nin bones mat2x3[3] indexed\n"),
     ("wrong", "consumer w\nin tint vec2\n"),
   ]
-  scenarios.run(main, autostart: false, files: files, scene)
-}
-
-fn refusal(message: Str) -> CommandResult {
-  CommandResult { exit_code: 2, stderr: "slotpack: {message}\n" }
+  with_tool(files, scene)
 }
 
 test "the example prints its maps, from a file or from standard input" with scenarios {
-  with_tool(() => {
+  with_samples(() => {
     expected = CommandResult { stdout: skin_maps.utf8_lossy() }
     expect run_command("skin.pack") == expected
     expect run_command("", input: skin.utf8_lossy()) == expected
@@ -28,7 +25,7 @@ test "the example prints its maps, from a file or from standard input" with scen
 }
 
 test "each stage can have a file of its own, in any order" with scenarios {
-  with_tool(() => {
+  with_samples(() => {
     lines = "  bones[i][0]  slot[0+2*i].xyz  smooth\n  bones[i][1]  slot[1+2*i].xyz  smooth\n"
     result = run_command("vertex pixel")
     expect result.stdout.ends_with("\nproducer v\n{lines}\nconsumer p\n{lines}")
@@ -37,14 +34,14 @@ test "each stage can have a file of its own, in any order" with scenarios {
 }
 
 test "a comment ends at a lone CR, so the inputs after it aren't lost" with scenarios {
-  with_tool(() => {
+  with_samples(() => {
     input = "producer v\nout a float\nconsumer p  # the pixel stage\rin a float\r"
     expect run_command("", input: input).stdout.ends_with("\nconsumer p\n  a  slot[0].x  smooth\n")
   })
 }
 
 test "a stage may read nothing" with scenarios {
-  with_tool(() => {
+  with_samples(() => {
     expect run_command("--slots 0", input: "producer v\nconsumer p").stdout
       == "Used 0 of 0 slots, which is the fewest possible.\n\nproducer v\n\nconsumer p\n"
   })
@@ -54,7 +51,7 @@ test "a stage may read nothing" with scenarios {
 fn awkward_input() -> Text { all_read("a mat3x2; b mat3x2; c mat2[3]").replace(";", "\n") }
 
 test "a packing that may not be the tightest says so" with scenarios {
-  with_tool(() => {
+  with_samples(() => {
     input = awkward_input()
     expect run_command("--steps 0", input: input).stdout
       .starts_with("Used 7 of 16 slots. The search ran out of steps before it could rule out 6.\n")
@@ -62,19 +59,16 @@ test "a packing that may not be the tightest says so" with scenarios {
   })
 }
 
-fn above_the_maps(options: Str, outputs: Str) -> Text {
-  Text(run_command(options, input: all_read(outputs).replace(";", "\n")).stdout.cut_text("\n\n").0)
-}
-
 test "a split is in doubt if another blending mode may have a slot to spare" with scenarios {
-  with_tool(() => {
+  with_samples(() => {
     (awkward, flat) = ("a mat3x2; b mat3x2; c mat2[3]", "d mat3 flat; e vec3 flat split")
-    expect above_the_maps("--steps 0", flat)
+    expect above_the_maps(run_with("--steps 0", flat))
       == "Used 3 of 16 slots, which is the fewest possible.\nSplit e."
 
     // Ten slots would do with e whole.
-    expect above_the_maps("", "{awkward}; {flat.replace(" split", "")}").starts_with("Used 10 ")
-    expect above_the_maps("--steps 0", "{awkward}; {flat}") == """
+    expect above_the_maps(run_with("", "{awkward}; {flat.replace(" split", "")}"))
+      .starts_with("Used 10 ")
+    expect above_the_maps(run_with("--steps 0", "{awkward}; {flat}")) == """
       Used 10 of 16 slots. The search ran out of steps before it could rule out 9.
       Split e.
       The search ran out of steps, so a larger --steps may split less.
@@ -83,7 +77,7 @@ test "a split is in doubt if another blending mode may have a slot to spare" wit
 }
 
 test "bad input prints no maps" with scenarios {
-  with_tool(() => {
+  with_samples(() => {
     expect run_command("nothing") == refusal("nothing: no such file or folder")
     expect run_command("vertex") == refusal("there's no consumer")
     expect run_command("vertex wrong")
@@ -93,7 +87,7 @@ test "bad input prints no maps" with scenarios {
 }
 
 test "a reader that goes away is told apart from a shortage" with scenarios {
-  with_tool(() => {
+  with_samples(() => {
     process = start_command("skin.pack")
     process.close_output()
     expect process.wait_for_exit(1m) == 4
@@ -101,7 +95,7 @@ test "a reader that goes away is told apart from a shortage" with scenarios {
 }
 
 test "a split value has a line for each piece" with scenarios {
-  with_tool(() => {
+  with_samples(() => {
     input = "producer v\nout a mat3\nout b vec3 split\nconsumer p\nin a mat3\nconsumer q\nin b vec3"
     printed = run_command("", input: input).stdout
     expect printed.starts_with("Used 3 of 16 slots, which is the fewest possible.\nSplit b.\n")
@@ -117,7 +111,7 @@ test "a split value has a line for each piece" with scenarios {
 
 test "a shortage and an unfinished search have their own exit codes, and print no maps"
     with scenarios {
-  with_tool(() => {
+  with_samples(() => {
     short = run_command("--slots 7 skin.pack")
     expect short.exit_code == 1 and short.stdout == ""
     expect short.stderr.contains(
@@ -138,14 +132,14 @@ fn run_with_lit(lit: Str) -> CommandResult {
 }
 
 test "a named file that declares no stage is refused" with scenarios {
-  with_tool(() => {
+  with_samples(() => {
     lit = each("", "\u{feff}", "\u{feff}# exported for the lit stage\n\n   \n")
     expect run_with_lit(lit) == refusal("lit.pack: this file declares no stage")
   })
 }
 
 test "a file may have its `consumer` line alone" with scenarios {
-  with_tool(() => {
+  with_samples(() => {
     stdout = """
       Used 1 of 16 slots, which is the fewest possible.
       Removed a, which nobody reads.
@@ -164,7 +158,7 @@ test "a file may have its `consumer` line alone" with scenarios {
 }
 
 test "a file with no stage takes its turn among the mistakes in reading" with scenarios {
-  with_tool(() => {
+  with_samples(() => {
     write_file("empty", "")
     write_file("stray", "out x float\n")
     no_stage = refusal("empty: this file declares no stage")
@@ -181,7 +175,7 @@ test "a file with no stage takes its turn among the mistakes in reading" with sc
 }
 
 test "standard input isn't a named file, whatever a file is called" with scenarios {
-  with_tool(() => {
+  with_samples(() => {
     expect run_command("", input: "") == refusal("there's no producer")
     write_file("<stdin>", "")
     expect run_command("vertex pixel <stdin>") == refusal("<stdin>: this file declares no stage")
@@ -190,7 +184,7 @@ test "standard input isn't a named file, whatever a file is called" with scenari
 
 test "a comment with no line ending hides the next file's stage, unless the files are named"
     with scenarios {
-  with_tool(() => {
+  with_samples(() => {
     first = "producer p\nout a vec4\nout b vec4\nconsumer shadow\nin a vec4\n# end"
     second = "consumer lit\nin b vec4\n"
     write_file("first", first)
@@ -202,7 +196,7 @@ test "a comment with no line ending hides the next file's stage, unless the file
 }
 
 test "a byte-order mark is skipped where files were joined" with scenarios {
-  with_tool(() => {
+  with_samples(() => {
     input = "\u{feff}producer p\n  out a vec4\n  out b vec2\n"
       + "\u{feff}consumer lit\r\n  in a vec4\r\n"
       + "\u{feff}# café\u{a0}\u{200b}\nconsumer shadow\n  in b vec2\n"
@@ -229,7 +223,7 @@ fn outside_ascii(origin: Str, code: Str) -> CommandResult {
 }
 
 test "a character outside ASCII is refused by its code" with scenarios {
-  with_tool(() => {
+  with_samples(() => {
     expect run_command("", input: "producer p\n  out a\u{a0}vec4\nconsumer lit\n  in a vec4\n")
       == outside_ascii("<stdin>:2", "U+00A0")
     expect run_with_lit("consumer lit\n  inn a\u{200b} vec4é\n")
@@ -239,7 +233,7 @@ test "a character outside ASCII is refused by its code" with scenarios {
 }
 
 test "a byte-order mark is refused anywhere but at the very start of a line" with scenarios {
-  with_tool(() => {
+  with_samples(() => {
     input = "producer p\n  out a vec4\n  out b vec2\nconsumer \u{feff}lit\n  in a vec4\n"
     expect run_command("", input: input) == outside_ascii("<stdin>:4", "U+FEFF")
 
@@ -250,7 +244,7 @@ test "a byte-order mark is refused anywhere but at the very start of a line" wit
 }
 
 test "bytes that aren't UTF-8 are refused, except in a comment" with scenarios {
-  with_tool(() => {
+  with_samples(() => {
     // These begin a character of three bytes, which mustn't swallow the `#` or the line's end.
     cut_off: List<u8> = [0xe2, 0x80]
     expect run_command("", input: concat(["producer p", cut_off, "# note\n"]))

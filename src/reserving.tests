@@ -1,14 +1,7 @@
 // Runs the real main with --reserve, on cases that are written out.
 import server/scenarios { CommandResult, run_command, write_file }
+import ./command { run_keeping, run_with, with_tool }
 import ./helpers { all_read }
-import ./main
-
-fn with_tool(scene: fn()) { scenarios.run(main.main, autostart: false, scene) }
-
-// The outputs are separated by semicolons, and one consumer reads them all.
-fn run_with(options: Str, outputs: Str) -> CommandResult {
-  run_command(options, input: all_read(outputs).replace(";", "\n"))
-}
 
 test "the maps start after the reserved slot" with scenarios {
   stdout = """
@@ -195,11 +188,6 @@ test "the help describes it" with scenarios {
   })
 }
 
-fn run_keeping(maps: Str, options: Str, outputs: Str) -> CommandResult {
-  write_file("old.maps", maps)
-  run_with("--keep old.maps {options}", outputs)
-}
-
 const a_maps = "producer p\n  a  slot[2].xyzw  smooth\n\nconsumer c\n  a  slot[2].xyzw  smooth\n"
 
 const reserving_two =
@@ -209,7 +197,7 @@ test "maps that reserved slots are only kept if --reserve is given" with scenari
   stderr = "slotpack: old.maps: these maps reserved 2 slots, but --reserve isn't given. "
     + "Give --reserve 2 to keep that, or --reserve 0 to reserve none.\n"
   with_tool(() => {
-    expect run_keeping(reserving_two, "", "a vec4; b vec4")
+    expect run_keeping(reserving_two, all_read("a vec4; b vec4"))
       == CommandResult { exit_code: 2, stderr }
   })
 }
@@ -217,7 +205,7 @@ test "maps that reserved slots are only kept if --reserve is given" with scenari
 test "padding, line endings and a byte-order mark don't hide the Reserved line" with scenarios {
   with_tool(() => {
     maps = "\u{feff}  Reserved 1 slot.  \n\n{a_maps.replace("[2]", "[1]")}".replace("\n", "\r\n")
-    result = run_keeping(maps, "", "a vec4")
+    result = run_keeping(maps, all_read("a vec4"))
     expect result.exit_code == 2 and result.stdout == ""
     expect result.stderr.starts_with(
       "slotpack: old.maps: these maps reserved 1 slot, but --reserve"
@@ -241,15 +229,17 @@ test "--reserve 0 gives the reserved slots back" with scenarios {
 
     """
   with_tool(() => {
-    expect run_keeping(reserving_two, "--reserve 0", "a vec4; b vec4") == CommandResult { stdout }
+    expect run_keeping(reserving_two, all_read("a vec4; b vec4"), "--reserve 0")
+      == CommandResult { stdout }
   })
 }
 
 test "a missing --reserve comes after the other mistakes, and before a shortage" with scenarios {
   with_tool(() => {
-    expect run_keeping(reserving_two, "", "a vec5").stderr.starts_with("slotpack: <stdin>:2: ")
-    expect run_keeping("{reserving_two}  b slot[3].x smooth\n", "", "a vec4").stderr
+    write_file("old.maps", reserving_two)
+    expect run_with("--keep old.maps", "a vec5").stderr.starts_with("slotpack: <stdin>:2: ")
+    expect run_keeping("{reserving_two}  b slot[3].x smooth\n", all_read("a vec4")).stderr
       == "slotpack: old.maps:9: `b` isn't in the producer's map\n"
-    expect run_keeping(reserving_two, "--slots 0", "a vec4").exit_code == 2
+    expect run_keeping(reserving_two, all_read("a vec4"), "--slots 0").exit_code == 2
   })
 }

@@ -2,11 +2,11 @@
 // the program's code but main.
 import random
 import server/scenarios { CommandResult, run_command, write_file }
+import ./command { plenty, with_tool }
 import ./drawn {
   Output, blends, draw_outputs, fewest_slots, input_for, merged, plain_slots, stages,
 }
 import ./helpers { number_after }
-import ./main
 import ./printed { Place, check_rules, read_map }
 
 fn check_maps(text: Str, outputs: [Output], slots: Int) {
@@ -39,7 +39,7 @@ test "the printed maps keep every rule, however short the search is" (seed: u64)
   outputs = draw_outputs(edit rng, 1 + rng.below(12), 4)
   arguments = "--slots 200 --steps {[0, 3, 1000][rng.below(3)]}"
   (input, reordered) = (input_for(outputs, edit rng), input_for(outputs, edit rng))
-  scenarios.run(main.main, autostart: false, () => {
+  with_tool(() => {
     text = run_command(arguments, input: input).stdout
     check_maps(text, outputs, 200)
     check_removed_and_merged(text, outputs)
@@ -55,7 +55,7 @@ test "there's a shortage just when the plain version finds one" (seed: u64) with
   outputs = draw_outputs(edit rng, 1 + rng.below(4), 2)
   input = input_for(outputs, edit rng)
   slots = plain_slots(outputs)
-  scenarios.run(main.main, autostart: false, () => {
+  with_tool(() => {
     check_maps(run_command("--slots {slots}", input: input).stdout, outputs, slots)
     if slots > 0 {
       expect run_command("--slots {slots - 1}", input: input).exit_code == 1
@@ -68,9 +68,9 @@ test "the summary is true, and a tighter grid moves nothing" (seed: u64) with sc
   var rng = random.new(seed)
   var outputs = draw_outputs(edit rng, 1 + rng.below(12), 4)
   if rng.below(2) == 0 { outputs = outputs.map(each => each.made_awkward()) }
-  (input, steps) = (input_for(outputs, edit rng), [0, 3, 1_000_000][rng.below(3)])
+  (input, steps) = (input_for(outputs, edit rng), [0, 3, plenty][rng.below(3)])
   fewest = fewest_slots(outputs)
-  scenarios.run(main.main, autostart: false, () => {
+  with_tool(() => {
     lines = run_command("--slots 200 --steps {steps}", input: input).stdout
       .lines()
       .map(line => Text(line))
@@ -79,7 +79,7 @@ test "the summary is true, and a tighter grid moves nothing" (seed: u64) with sc
       least = number_after(lines[0].trim_suffix("."), "rule out ")
       expect lines[0]
         == "Used {used} of 200 slots. The search ran out of steps before it could rule out {least}."
-      expect steps < 1_000_000 and least < used and least <= fewest
+      expect steps < plenty and least < used and least <= fewest
     }
 
     tight = run_command("--slots {used} --steps {steps}", input: input).stdout
@@ -93,7 +93,7 @@ test "reserving slots adds to every slot number and to the count, and does no mo
   outputs = draw_outputs(edit rng, 1 + rng.below(12), 4)
   (input, steps) = (input_for(outputs, edit rng), [0, 3, 1000][rng.below(3)])
   reserved = [1, 2, 9, 500][rng.below(4)]
-  scenarios.run(main.main, autostart: false, () => {
+  with_tool(() => {
     from_zero = run_command("--slots 200 --steps {steps}", input: input).stdout
     used = reserved + number_after(from_zero, "Used ")
     text = run_command("--reserve {reserved} --slots {used} --steps {steps}", input: input).stdout
@@ -115,7 +115,7 @@ test "a long name doesn't pad the other lines, in the maps or in a shortage" (se
   outputs = draw_outputs(edit rng, 2 + rng.below(8), 4)
     .map(each => Output { ..each, name: each.name + "x".repeat([0, 0, 30, 75, 500][rng.below(5)]) })
   input = input_for(outputs, edit rng)
-  scenarios.run(main.main, autostart: false, () => {
+  with_tool(() => {
     maps = run_command("--slots 200", input: input).stdout
     check_maps(maps, outputs, 200)
 
@@ -143,7 +143,7 @@ test "comments, marks and line endings change neither the maps nor a mistake's l
     with scenarios {
   var rng = random.new(seed)
   input = input_for(draw_outputs(edit rng, 5, 4), edit rng) + each("", "in missing float\n")
-  scenarios.run(main.main, autostart: false, () => {
+  with_tool(() => {
     expect run_command("--slots 200", input: restyled(input, edit rng))
       == run_command("--slots 200", input: input)
   })
@@ -174,7 +174,7 @@ test "there are maps just if every file has a stage among them" (seed: u64) with
   var rng = random.new(seed)
   outputs = draw_outputs(edit rng, 5, 4)
   files = in_files(input_for(outputs, edit rng), edit rng)
-  scenarios.run(main.main, autostart: false, () => {
+  with_tool(() => {
     result = run_by_name(files)
     if files.find_where(text => not stages.any(heading => text.contains(heading))) is some(at) {
       stderr = "slotpack: file{at}: this file declares no stage\n"
@@ -191,7 +191,7 @@ test "files that are accepted by name give the same maps when they're joined" (s
   files = in_files(input_for(draw_outputs(edit rng, 5, 4), edit rng), edit rng)
     .filter(text => stages.any(heading => text.contains(heading)))
     .map(text => ["", "", "\n", "\u{feff}"][rng.below(4)] + text)
-  scenarios.run(main.main, autostart: false, () => {
+  with_tool(() => {
     named = run_by_name(files)
     expect (named.exit_code == 0) == files.all(text => not text.starts_with("\u{feff}\u{feff}"))
     if named.exit_code == 0 {
@@ -214,7 +214,7 @@ test "any character outside ASCII is named before its line's other mistakes, unl
   cut = 1 + rng.below(line.size)
   damaged = "{line[..cut]}{char}{["", "é", " ?"][rng.below(3)]}{line[cut..]}"
   with_damage = List.filled_by(lines.size, i => if i == at { damaged } else { Text(lines[i]) })
-  scenarios.run(main.main, autostart: false, () => {
+  with_tool(() => {
     refused = run_command("", input: restyled(with_damage.join("\n"), edit rng))
     expect refused.exit_code == 2 and refused.stdout == ""
     (origin, some(rest)) = refused.stderr.cut_text(" U+") else panic("there's no code")
@@ -232,7 +232,7 @@ test "damaged input is refused or packed, and never causes a panic" (seed: u64, 
   var rng = random.new(seed)
   var input = input_for(draw_outputs(edit rng, 5, 4), edit rng).into_bytes()
   input[rng.below(input.size)] = byte
-  scenarios.run(main.main, autostart: false, files: [("in", input[..])], () => {
+  with_tool(files: [("in", input[..])], () => {
     expect run_command("--steps 1000 in").exit_code <= 3
   })
 }

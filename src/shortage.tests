@@ -2,12 +2,10 @@
 // program's code but main.
 import random
 import server/scenarios { CommandResult, run_command }
+import ./command { plenty, with_tool }
 import ./drawn { Output, blends, draw_outputs, fewest_slots, input_for, merged, permitting }
 import ./helpers { number_after }
-import ./main
 import ./sweep
-
-const plenty = 1_000_000
 
 // Runs the command, and counts how often it has made each kind of statement. The grid has
 // `reserved` slots as well as those that a test asks for.
@@ -170,7 +168,7 @@ fn Checker.check_drawn(edit self) {
 
 test "all that a shortage's message says is true" (seed: u64) with scenarios {
   set_time_limit(120s)
-  scenarios.run(main.main, autostart: false, () => {
+  with_tool(() => {
     var checker = Checker { rng: random.new(seed) }
     checker.check_drawn()
   })
@@ -178,7 +176,7 @@ test "all that a shortage's message says is true" (seed: u64) with scenarios {
 
 test "it's true beside reserved slots too" (seed: u64) with scenarios {
   set_time_limit(120s)
-  scenarios.run(main.main, autostart: false, () => {
+  with_tool(() => {
     var checker = Checker { rng: random.new(seed) }
     checker.reserved = [1, 2, 9, 500][checker.rng.below(4)]
     checker.check_drawn()
@@ -187,7 +185,7 @@ test "it's true beside reserved slots too" (seed: u64) with scenarios {
 
 test "each kind of headline, reason and advice is drawn, and is true" with scenarios {
   set_time_limit(120s)
-  scenarios.run(main.main, autostart: false, () => {
+  with_tool(() => {
     var checker = Checker { rng: random.new(1), reserved: each(0, 3) }
     for _ in 0..1000 { checker.check_drawn() }
 
@@ -200,7 +198,7 @@ test "each kind of headline, reason and advice is drawn, and is true" with scena
 
 test "a long list of suggested splits works, and none of them could be left out" with scenarios {
   set_time_limit(120s)
-  scenarios.run(main.main, autostart: false, () => {
+  with_tool(() => {
     var checker = Checker { rng: random.new(2) }, long_lists = 0
     for _ in 0..150 {
       drawn = draw_outputs(edit checker.rng, 10 + checker.rng.below(31), 3)

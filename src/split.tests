@@ -2,10 +2,10 @@
 // maps, and uses none of the program's code but main.
 import random
 import server/scenarios { run_command, write_file }
+import ./command { plenty, with_tool }
 import ./crowded { Block, Grid }
-import ./drawn { Output, blends, draw_outputs, fewest_slots, input_for, merged }
+import ./drawn { Output, blend_number, draw_outputs, fewest_slots, input_for, merged }
 import ./helpers { number_after }
-import ./main
 import ./printed { Finder, read_map }
 import ./sweep
 
@@ -118,13 +118,13 @@ fn check_splits(outputs: [Output], edit rng: random.Rng) -> Bool {
 test "each split saves a slot, and larger values are kept whole first" (seed: u64) with scenarios {
   set_time_limit(120s)
   var rng = random.new(seed)
-  scenarios.run(main.main, autostart: false, () => { _ = check_drawn(edit rng) })
+  with_tool(() => { _ = check_drawn(edit rng) })
 }
 
 test "many of the drawn pipelines are split, and all keep those rules" with scenarios {
   set_time_limit(120s)
   var rng = random.new(1), with_splits = 0
-  scenarios.run(main.main, autostart: false, () => {
+  with_tool(() => {
     for _ in 0..500 { with_splits += Int(check_drawn(edit rng)) }
   })
 
@@ -141,7 +141,7 @@ test "values of one size and several shapes are kept whole in order of name" wit
     [(2, 4, none), (4, 2, none), (2, 2, 2)],
   )
   var rng = random.new(3), with_splits = 0
-  scenarios.run(main.main, autostart: false, () => {
+  with_tool(() => {
     for _ in 0..150 {
       outputs = List.filled_by(3 + rng.below(4), group => {
         (columns, rows, length) = shapes[rng.below(shapes.size)]
@@ -169,7 +169,7 @@ test "values of one size and several shapes are kept whole in order of name" wit
 test "however short the search is, it only splits if that beats keeping all whole" with scenarios {
   set_time_limit(120s)
   var rng = random.new(2)
-  scenarios.run(main.main, autostart: false, () => {
+  with_tool(() => {
     for _ in 0..500 {
       outputs = draw_outputs(edit rng, 4 + rng.below(12), 4)
         .map(each => if each.group % 3 == 0 { each } else { each.made_awkward() })
@@ -184,8 +184,6 @@ test "however short the search is, it only splits if that beats keeping all whol
 }
 
 const ran_out = "The search ran out of steps, so a larger --steps may split less."
-
-fn blend_number(blend: Str) -> Int { blends.find(blend) else panic("no such mode") }
 
 // The fewest slots if this value were whole, and the others were cut just as they are. It's none if
 // that's too much for brute force.
@@ -230,7 +228,7 @@ fn check_warning(outputs: [Output], kept_groups: Int, steps: Int, edit rng: rand
   lines = text.lines()
   warning = lines.find(ran_out)
   if warning is some(at) {
-    expect newly_split.size > 0 and steps < 1_000_000 and text.count(ran_out) == 1
+    expect newly_split.size > 0 and steps < plenty and text.count(ran_out) == 1
     expect lines.find_last_where(line => line.starts_with("Split ")) == at - 1
   }
 
@@ -249,7 +247,7 @@ test "if a newly split value could have stayed whole, the run says that the step
   kept_groups = each(0, 3)
   var rng = random.new(4), seen = Map<Text, Int>()
   for _ in 0..3000 {
-    scenarios.run(main.main, autostart: false, () => {
+    with_tool(() => {
       // Most have one blending mode, so that they compete for its slots.
       outputs = draw_outputs(edit rng, 5 + rng.below(6), 3).map(each => Output {
         ..if each.group % 2 == 0 {
@@ -260,7 +258,7 @@ test "if a newly split value could have stayed whole, the run says that the step
         blend: if each.group % 4 < 3 { "flat" } else { each.blend },
       })
 
-      steps = [0, 0, 2, 8, 1_000_000][rng.below(5)]
+      steps = [0, 0, 2, 8, plenty][rng.below(5)]
       seen.increment(check_warning(outputs, kept_groups, steps, edit rng))
     })
   }

@@ -1,5 +1,5 @@
 import ./helpers { SmallHeight, blocks_of }
-import ./plain
+import ./slow_brute_force
 
 test "each reason is given where it's the strongest" {
   expect blocks_of([]).lower_bound() == Bound { slots: 0, reason: :parts }
@@ -10,5 +10,5 @@ test "each reason is given where it's the strongest" {
 
 test "the bound never rules out an arrangement that exists" (drawn: List<(Width, SmallHeight)>) {
   sizes = drawn.first_items(6).map(((width, height)) => (Int(width), Int(height)))
-  expect blocks_of(sizes).lower_bound().slots <= plain.fewest_slots(sizes)
+  expect blocks_of(sizes).lower_bound().slots <= slow_brute_force.fewest_slots(sizes)
 }

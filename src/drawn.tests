@@ -1,8 +1,8 @@
 // Draws pipelines, and works out from the rules alone what they need. It uses none of the program's
 // code.
 import random
-import ./plain
-import ./sweep
+import ./slow_brute_force
+import ./slow_sweep
 
 pub data Output {
   name: Text,
@@ -207,12 +207,12 @@ fn blocks_by_blend(outputs: [Output]) -> List<List<(Int, Int)>> {
 
 // The fewest slots that will do, by brute force.
 pub fn plain_slots(outputs: [Output]) -> Int {
-  blocks_by_blend(outputs).sum(blocks => plain.fewest_slots(blocks))
+  blocks_by_blend(outputs).sum(blocks => slow_brute_force.fewest_slots(blocks))
 }
 
 // The same, for more values than brute force can manage.
 pub fn fewest_slots(outputs: [Output]) -> Int {
-  blocks_by_blend(outputs).sum(blocks => sweep.fewest_slots(blocks))
+  blocks_by_blend(outputs).sum(blocks => slow_sweep.fewest_slots(blocks))
 }
 
 // The same outputs, with `split` added to these.

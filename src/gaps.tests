@@ -1,7 +1,7 @@
 import random
-import ./crowded { Block, Grid }
+import ./slow_around_kept { Block, Grid }
 import ./strip { Best }
-import ./sweep
+import ./slow_sweep
 
 fn shape_of(block: Block) -> Shape {
   Shape { width: block.0, height: block.1, blend: Blend.all[block.2] }
@@ -12,7 +12,7 @@ fn block_of(shape: Shape) -> Block { (Int(shape.width), Int(shape.height), Int(s
 data Puzzle { grid: Grid, kept: List<Spot>, blocks: List<Block> }
 
 fn Puzzle.keep(edit self, block: Block, slot: Int, part: Int) {
-  crowded.put(edit @grid, block, slot, part)
+  slow_around_kept.put(edit @grid, block, slot, part)
   @kept.push(Spot { shape: shape_of(block), slot, part })
 }
 
@@ -31,7 +31,7 @@ fn draw(edit rng: random.Rng, slots: Int, count: Int, tallest: Int) -> Puzzle {
 
   for _ in 0..rng.below(3 * slots) {
     (block, slot, part) = (draw_block(edit rng, 2, modes), rng.below(slots), rng.below(4))
-    if crowded.has_room(puzzle.grid, block, slot, part) { puzzle.keep(block, slot, part) }
+    if slow_around_kept.has_room(puzzle.grid, block, slot, part) { puzzle.keep(block, slot, part) }
   }
 
   puzzle
@@ -43,12 +43,12 @@ fn Puzzle.best(self, steps: Size) -> Best {
   for block in @blocks { blocks.add(shape_of(block), 1) }
   best = strip.shortest(blocks, edit left, Floor.new(@kept))
   for spot in best.arrangement.spots {
-    expect crowded.has_room(grid, block_of(spot.shape), spot.slot, spot.part)
-    crowded.put(edit grid, block_of(spot.shape), spot.slot, spot.part)
+    expect slow_around_kept.has_room(grid, block_of(spot.shape), spot.slot, spot.part)
+    slow_around_kept.put(edit grid, block_of(spot.shape), spot.slot, spot.part)
   }
 
   expect best.arrangement.spots.map(spot => block_of(spot.shape)).sorted() == @blocks.sorted()
-  expect best.arrangement.slots == crowded.end_of(grid)
+  expect best.arrangement.slots == slow_around_kept.end_of(grid)
   best
 }
 
@@ -57,7 +57,7 @@ test "it finds the fewest slots around the kept blocks, and knows it" {
   var rng = random.new(1)
   for _ in 0..10_000 {
     puzzle = draw(edit rng, 1 + rng.below(8), rng.below(7), 4)
-    fewest = crowded.fewest_slots(puzzle.grid, puzzle.blocks)
+    fewest = slow_around_kept.fewest_slots(puzzle.grid, puzzle.blocks)
     best = puzzle.best(1_000_000)
     expect best.arrangement.slots == fewest and best.bound.slots == fewest
     expect puzzle.best(rng.below(10)).bound.slots <= fewest
@@ -73,7 +73,7 @@ test "with nothing kept, it agrees with the second plain search on up to a dozen
       List.filled_by(6 + rng.below(7), _ => (1 + rng.below(3), 1 + rng.below(5), rng.below(modes)))
     fewest = drawn
       .group_by(block => block.2)
-      .map((_, alike) => sweep.fewest_slots(alike.map(block => (block.0, block.1))))
+      .map((_, alike) => slow_sweep.fewest_slots(alike.map(block => (block.0, block.1))))
       .sum()
     best = Puzzle { grid: Grid(), kept: [], blocks: drawn }.best(1_000_000)
     expect best.arrangement.slots == fewest and best.bound.slots == fewest
@@ -87,12 +87,12 @@ test "blocks that were taken out of a crowded grid are fitted back into it" {
     var full = Grid(), puzzle = Puzzle { grid: Grid(), kept: [], blocks: [] }
     for _ in 0..200 {
       (block, slot, part) = (draw_block(edit rng, 5, 3), rng.below(16), rng.below(4))
-      if slot + block.1 > 16 or not crowded.has_room(full, block, slot, part) { continue }
-      crowded.put(edit full, block, slot, part)
+      if slot + block.1 > 16 or not slow_around_kept.has_room(full, block, slot, part) { continue }
+      slow_around_kept.put(edit full, block, slot, part)
       if rng.below(3) > 0 { puzzle.blocks.push(block) } else { puzzle.keep(block, slot, part) }
     }
 
-    expect puzzle.best(1_000_000).arrangement.slots <= crowded.end_of(full)
+    expect puzzle.best(1_000_000).arrangement.slots <= slow_around_kept.end_of(full)
   }
 }
 

@@ -2,7 +2,7 @@ import ./blocks { Blocks, Shape, Spot }
 import ./earlier { Earlier }
 import ./link { Varying }
 import ./pipeline { Pipeline, Source }
-import ./plain
+import ./slow_brute_force
 
 // Reads declarations that are separated by semicolons, to keep the tests short.
 pub fn pipeline_of(lines: Str) -> Pipeline {
@@ -23,7 +23,7 @@ pub fn is_arrangement_of(spots: [Spot], sizes: [(Int, Int)], slots: Int) -> Bool
     spot => (Int(spot.shape.width), Int(spot.shape.height), Int(spot.slot), Int(spot.part))
   )
   rectangles.map(each => (each.0, each.1)).sorted() == sizes.sorted()
-    and plain.lie_apart(rectangles, slots)
+    and slow_brute_force.lie_apart(rectangles, slots)
 }
 
 // Declares these outputs, with one consumer that reads them all.

@@ -1,10 +1,10 @@
 // Changes drawn pipelines again and again, with each run keeping the places of the one before, and
-// checks all that's printed against the ticket's words. It uses none of the program's code but
-// main.
+// checks all that's printed against README.md's rules for --keep. It uses none of the program's
+// code but main.
 import random
 import server/scenarios { CommandResult, run_command, write_file }
 import ./command { plenty, with_tool }
-import ./crowded { Block, Grid }
+import ./slow_around_kept { Block, Grid }
 import ./drawn { Output, blend_number, draw_outputs, input_for, merged, permitting, stages }
 import ./helpers { number_after }
 import ./printed { Finder, check_rules, read_map }
@@ -73,7 +73,7 @@ fn is_spaced(cells: Cells, size: Int, stride: Int) -> Bool {
 fn occupy(edit grid: Grid, output: Output, cells: Cells) -> Bool {
   var has_room = true
   for (slot, part) in cells {
-    if not crowded.has_room(grid, (1, 1, blend_number(output.blend)), slot, part) {
+    if not slow_around_kept.has_room(grid, (1, 1, blend_number(output.blend)), slot, part) {
       has_room = false
     }
 
@@ -95,7 +95,7 @@ fn Checker.run(edit self, outputs: [Output], options: Str) -> CommandResult {
   run_command("--reserve {@reserved} {options}", input: input_for(outputs, edit @rng))
 }
 
-// Checks that each value is where it was or else is listed as moved, and has one of the ticket's
+// Checks that each value is where it was or else is listed as moved, and has one of README.md's
 // reasons for that. Returns the names that were kept.
 fn Checker.check_kept(edit self, now: Run) -> List<Output> {
   moved = lines_after(now.text, "Moved ")
@@ -175,7 +175,7 @@ fn Checker.check_rebuilds(edit self, now: Run) {
 // The fewest slots around the kept values, or none if that's too much for brute force.
 fn fewest_around(now: Run, kept: [Output], others: [Output]) -> Int? {
   var grid = Grid()
-  crowded.put(edit grid, (4, now.reserved, 0), 0, 0)
+  slow_around_kept.put(edit grid, (4, now.reserved, 0), 0, 0)
   for output in kept { _ = occupy(edit grid, output, now.cells(output)) }
   blocks: List<Block> = others.flat_map(value => {
     value.blocks().map(((width, height)) => (width, height, blend_number(value.blend)))
@@ -184,7 +184,7 @@ fn fewest_around(now: Run, kept: [Output], others: [Output]) -> Int? {
   if blocks.count(block => block.0 * block.1 > 1) > 6 {
     none
   } else {
-    crowded.fewest_slots(grid, blocks)
+    slow_around_kept.fewest_slots(grid, blocks)
   }
 }
 

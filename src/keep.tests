@@ -1,3 +1,4 @@
+// Tests which values keep.stet chooses. keep_option.tests runs the whole command with --keep.
 import ./helpers { all_read, earlier_of, pipeline_of }
 
 // The names that lie where these lines put them, once the outputs and `same` lines are declared.

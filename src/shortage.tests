@@ -5,7 +5,7 @@ import server/scenarios { CommandResult, run_command }
 import ./command { plenty, with_tool }
 import ./drawn { Output, blends, draw_outputs, fewest_slots, input_for, merged, permitting }
 import ./helpers { number_after }
-import ./sweep
+import ./slow_sweep
 
 // Runs the command, and counts how often it has made each kind of statement. The grid has
 // `reserved` slots as well as those that a test asks for.
@@ -98,7 +98,7 @@ fn Checker.check_reason(edit self, reason: Str, need: Int, outputs: [Output]) {
     expect reason == "it has {parts(total)}:" and need == total.ceil_div(4)
   } else if reason == "too few of its wide values can lie side by side:" {
     @seen.increment("wide")
-    expect need <= sweep.fewest_slots(blocks.filter(block => block.0 > 1))
+    expect need <= slow_sweep.fewest_slots(blocks.filter(block => block.0 > 1))
   } else if reason.starts_with("the search ") {
     @seen.increment("tried")
     expect reason == "the search ruled out every arrangement in {slots(need - 1)}:"

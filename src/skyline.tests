@@ -1,6 +1,6 @@
 import random
 import ./helpers { SmallHeight, blocks_of, is_arrangement_of }
-import ./plain
+import ./slow_brute_force
 import ./value { Width }
 
 fn outcome_of(sizes: [(Int, Int)], slots: Size, steps: Size = 1_000_000) -> Outcome {
@@ -13,7 +13,7 @@ fn is_arranged(sizes: [(Int, Int)], slots: Size, steps: Size = 1_000_000) -> Boo
 }
 
 fn agrees_with_plain(sizes: [(Int, Int)]) -> Bool {
-  slots = plain.fewest_slots(sizes)
+  slots = slow_brute_force.fewest_slots(sizes)
   is_arranged(sizes, slots) and (slots == 0 or outcome_of(sizes, slots - 1) is :impossible)
 }
 
@@ -43,7 +43,7 @@ fn scattered_blocks(seed: u64, slots: Int) -> List<(Int, Int)> {
   var rng = random.new(seed), rectangles = List<(Int, Int, Int, Int)>()
   for _ in 0..300 {
     rectangles.push((1 + rng.below(3), 2 + rng.below(6), rng.below(slots), rng.below(4)))
-    if not plain.lie_apart(rectangles, slots) { _ = rectangles.pop() }
+    if not slow_brute_force.lie_apart(rectangles, slots) { _ = rectangles.pop() }
   }
 
   rectangles.map(each => (each.0, each.1))

@@ -3,11 +3,11 @@
 import random
 import server/scenarios { run_command, write_file }
 import ./command { plenty, with_tool }
-import ./crowded { Block, Grid }
+import ./slow_around_kept { Block, Grid }
 import ./drawn { Output, blend_number, draw_outputs, fewest_slots, input_for, merged }
 import ./helpers { number_after }
 import ./printed { Finder, read_map }
-import ./sweep
+import ./slow_sweep
 
 // What lies in one block unless it's split: an indexed array, or one element of any other value.
 type Run { value: Output, is_whole: Bool, whole_columns: Int }
@@ -60,7 +60,7 @@ fn Run.blocks(self) -> List<(Int, Int)> {
 
 // Takes the runs of one blending mode, in order of name and element.
 fn check_runs(runs: [Run]) {
-  slots = sweep.fewest_slots(runs.flat_map(each => each.blocks()))
+  slots = slow_sweep.fewest_slots(runs.flat_map(each => each.blocks()))
   for at, run in runs {
     if run.is_whole { continue }
 
@@ -74,11 +74,11 @@ fn check_runs(runs: [Run]) {
       yielding.append(if yields { other.cut(0) } else { other.whole() })
     }
 
-    expect sweep.fewest_slots(run.whole() + yielding) > slots
+    expect slow_sweep.fewest_slots(run.whole() + yielding) > slots
 
     if run.whole_columns < run.value.columns {
       as_they_are = (runs[..at] + runs[at + 1..]).flat_map(other => other.blocks())
-      expect sweep.fewest_slots(run.cut(run.whole_columns + 1) + as_they_are) > slots
+      expect slow_sweep.fewest_slots(run.cut(run.whole_columns + 1) + as_they_are) > slots
     }
   }
 }
@@ -195,11 +195,13 @@ fn slots_if_whole(value: Output, runs: [Run], kept: Grid) -> Int? {
 
   if kept.is_empty() {
     by_blend = blocks.group_by(block => block.2)
-    return by_blend.map((_, alike) => sweep.fewest_slots(alike.map(each => (each.0, each.1)))).sum()
+    return by_blend
+      .map((_, alike) => slow_sweep.fewest_slots(alike.map(each => (each.0, each.1))))
+      .sum()
   }
 
   if blocks.count(block => block.0 * block.1 > 1) > 7 { return none }
-  crowded.fewest_slots(kept, blocks)
+  slow_around_kept.fewest_slots(kept, blocks)
 }
 
 // Packs the outputs, around those of the first `kept_groups` groups, and says what it found.

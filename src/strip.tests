@@ -1,7 +1,7 @@
 import random
 import ./helpers { SmallHeight, blocks_of, is_arrangement_of }
-import ./plain
-import ./sweep
+import ./slow_brute_force
+import ./slow_sweep
 import ./value { Width }
 
 fn best_of(sizes: [(Int, Int)], steps: Size) -> Best {
@@ -14,13 +14,13 @@ fn best_of(sizes: [(Int, Int)], steps: Size) -> Best {
 test "it finds the fewest slots, and knows it" (drawn: List<(Width, SmallHeight)>) {
   sizes = drawn.first_items(6).map(((w, h)) => (Int(w), Int(h)))
   best = best_of(sizes, 100_000)
-  expect best.arrangement.slots == plain.fewest_slots(sizes)
+  expect best.arrangement.slots == slow_brute_force.fewest_slots(sizes)
   expect best.bound.slots == best.arrangement.slots
 }
 
 test "with few steps, the bound is still true" (drawn: List<(Width, SmallHeight)>, steps: u8) {
   sizes = drawn.first_items(6).map(((w, h)) => (Int(w), Int(h)))
-  expect best_of(sizes, Int(steps) % 8).bound.slots <= plain.fewest_slots(sizes)
+  expect best_of(sizes, Int(steps) % 8).bound.slots <= slow_brute_force.fewest_slots(sizes)
 }
 
 // A bound that the search reaches rests on its shortcuts, which few small sets of blocks try.
@@ -30,7 +30,7 @@ test "it finds the fewest slots for up to a dozen blocks" {
   for _ in 0..600 {
     shapes = List.filled_by(3 + rng.below(4), _ => (1 + rng.below(3), 1 + rng.below(6)))
     sizes = List.filled_by(6 + rng.below(7), _ => shapes[rng.below(shapes.size)])
-    fewest = sweep.fewest_slots(sizes)
+    fewest = slow_sweep.fewest_slots(sizes)
     best = best_of(sizes, 1_000_000)
     expect best.arrangement.slots == fewest and best.bound.slots == fewest
     expect best_of(sizes, rng.below(50)).bound.slots <= fewest
@@ -45,7 +45,7 @@ test "it finds the fewest slots for low blocks of many shapes, which have to int
   var rng = random.new(2)
   for _ in 0..5000 {
     sizes = List.filled_by(7 + rng.below(3), _ => (1 + rng.below(3), 1 + rng.below(4)))
-    expect best_of(sizes, 1_000_000).bound.slots == sweep.fewest_slots(sizes)
+    expect best_of(sizes, 1_000_000).bound.slots == slow_sweep.fewest_slots(sizes)
   }
 }
 

@@ -93,10 +93,10 @@ echo 'a vec3[100000] split' | declare_all
 expect_exit 0 --slots 75000 producer consumer
 
 # The earlier maps can come from a pipe.
-sed -n '/^producer/,$p' out > first_maps
-cat first_maps | expect_exit 0 --slots 75000 --keep /dev/stdin producer consumer
+sed -n '/^producer/,$p' out > split_maps
+cat split_maps | expect_exit 0 --slots 75000 --keep /dev/stdin producer consumer
 expect_text out 'No stage needs rebuilding, unless its own declarations changed.'
-sed -n '/^producer/,$p' out | cmp - first_maps
+sed -n '/^producer/,$p' out | cmp - split_maps
 
 # Thousands of values have to be split, which is too many to try leaving out each in turn.
 awk 'BEGIN { for (i = 0; i < 40000; i++) print "a" i " vec3" }' | declare_all

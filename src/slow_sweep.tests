@@ -1,8 +1,8 @@
-// A second plain version, for more blocks than plain.tests can manage. It sweeps the grid one part
+// A second plain version, for more blocks than brute force can manage. It sweeps the grid one part
 // at a time, and either starts a block there or leaves it empty. It shares no code with the
 // program.
 import ./helpers { SmallHeight }
-import ./plain
+import ./slow_brute_force
 import ./value { Width }
 
 // `left` counts the blocks of each shape that aren't placed yet. `room` is how many slots are free
@@ -57,5 +57,5 @@ fn Sweep.fits(edit self, position: Position) -> Bool {
 
 test "the two plain versions agree" (drawn: List<(Width, SmallHeight)>) {
   sizes = drawn.first_items(6).map(((w, h)) => (Int(w), Int(h)))
-  expect fewest_slots(sizes) == plain.fewest_slots(sizes)
+  expect fewest_slots(sizes) == slow_brute_force.fewest_slots(sizes)
 }

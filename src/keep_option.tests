@@ -1,4 +1,5 @@
-// Runs the real main with --keep, on cases that are written out.
+// Runs the real main with --keep, on cases that are written out. Those that have reserved slots
+// are in keep_and_reserve.tests.
 import server/scenarios { CommandResult, run_command }
 import ./command { above_the_maps, refusal, run_keeping, with_tool }
 import ./helpers { all_read }
@@ -361,26 +362,6 @@ test "a change that the maps don't show isn't said to need no rebuilding" with s
   })
 }
 
-test "maps with the old line about rebuilding can still be kept" with scenarios {
-  maps = """
-    Used 3 of 16 slots, which is the fewest with the kept places.
-    Reserved 2 slots.
-    No stage needs rebuilding.
-
-    producer p
-      a  slot[2].xyzw  smooth
-
-    consumer c
-      a  slot[2].xyzw  smooth
-
-    """
-  stdout = maps.replace("rebuilding.", "rebuilding, unless its own declarations changed.")
-  with_tool(() => {
-    expect run_keeping(maps, "producer p; out a vec4; consumer c; in a vec4", "--reserve 2")
-      == CommandResult { stdout }
-  })
-}
-
 test "earlier maps may have a value that no consumer reads, and it's kept" with scenarios {
   with_tool(() => {
     maps = "producer skin\npos slot[1].xyzw smooth\nconsumer shadow"
@@ -389,52 +370,6 @@ test "earlier maps may have a value that no consumer reads, and it's kept" with 
       A fresh packing would use 1.
       Rebuild lit.
       """
-  })
-}
-
-test "a value in a slot that's now reserved moves, and the others stay" with scenarios {
-  maps = """
-    Used 5 of 16 slots, which is the fewest with the kept places.
-    Reserved 1 slot.
-
-    producer skin
-      color  slot[1].xyzw  smooth
-      pos    slot[4].xyzw  smooth
-
-    consumer lit
-      color  slot[1].xyzw  smooth
-
-    consumer shadow
-      pos    slot[4].xyzw  smooth
-
-    """
-  stages = "producer skin; out color vec4; out pos vec4; out debug vec4; "
-    + "consumer lit; in color vec4; consumer shadow; in pos vec4"
-  stdout = """
-    Used 5 of 16 slots, which is the fewest with the kept places.
-    A fresh packing would use 4.
-    Reserved 2 slots.
-    Removed debug, which nobody reads.
-    Moved color.
-    Rebuild skin, lit.
-
-    producer skin
-      color  slot[2].xyzw  smooth
-      pos    slot[4].xyzw  smooth
-
-    consumer lit
-      color  slot[2].xyzw  smooth
-
-    consumer shadow
-      pos    slot[4].xyzw  smooth
-
-    """
-  with_tool(() => {
-    expect run_keeping(maps, stages, "--reserve 2") == CommandResult { stdout }
-    expect run_keeping(maps, stages, "--reserve {each(1, 0)}").stdout.ends_with(
-      "\nNo stage needs rebuilding, unless its own declarations changed.\n\n"
-        + maps.split_text("\n\n").list()[1..].join("\n\n")
-    )
   })
 }
 

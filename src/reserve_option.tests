@@ -1,7 +1,7 @@
-// Runs the real main with --reserve, on cases that are written out.
+// Runs the real main with --reserve, on cases that are written out. Those that have earlier maps
+// are in keep_and_reserve.tests.
 import server/scenarios { CommandResult, run_command, write_file }
-import ./command { run_keeping, run_with, with_tool }
-import ./helpers { all_read }
+import ./command { run_with, with_tool }
 
 test "the maps start after the reserved slot" with scenarios {
   stdout = """
@@ -185,61 +185,5 @@ test "anything but a whole number from 0 up to --slots is refused by name" with 
 test "the help describes it" with scenarios {
   with_tool(() => {
     expect run_command("--help").stdout.contains("  --reserve N  leave the first N ")
-  })
-}
-
-const a_maps = "producer p\n  a  slot[2].xyzw  smooth\n\nconsumer c\n  a  slot[2].xyzw  smooth\n"
-
-const reserving_two =
-  "Used 3 of 16 slots, which is the fewest possible.\nReserved 2 slots.\n\n{a_maps}"
-
-test "maps that reserved slots are only kept if --reserve is given" with scenarios {
-  stderr = "slotpack: old.maps: these maps reserved 2 slots, but --reserve isn't given. "
-    + "Give --reserve 2 to keep that, or --reserve 0 to reserve none.\n"
-  with_tool(() => {
-    expect run_keeping(reserving_two, all_read("a vec4; b vec4"))
-      == CommandResult { exit_code: 2, stderr }
-  })
-}
-
-test "padding, line endings and a byte-order mark don't hide the Reserved line" with scenarios {
-  with_tool(() => {
-    maps = "\u{feff}  Reserved 1 slot.  \n\n{a_maps.replace("[2]", "[1]")}".replace("\n", "\r\n")
-    result = run_keeping(maps, all_read("a vec4"))
-    expect result.exit_code == 2 and result.stdout == ""
-    expect result.stderr.starts_with(
-      "slotpack: old.maps: these maps reserved 1 slot, but --reserve"
-    )
-  })
-}
-
-test "--reserve 0 gives the reserved slots back" with scenarios {
-  stdout = """
-    Used 3 of 16 slots, which is the fewest with the kept places.
-    A fresh packing would use 2.
-    Rebuild p, c.
-
-    producer p
-      a  slot[2].xyzw  smooth
-      b  slot[0].xyzw  smooth
-
-    consumer c
-      a  slot[2].xyzw  smooth
-      b  slot[0].xyzw  smooth
-
-    """
-  with_tool(() => {
-    expect run_keeping(reserving_two, all_read("a vec4; b vec4"), "--reserve 0")
-      == CommandResult { stdout }
-  })
-}
-
-test "a missing --reserve comes after the other mistakes, and before a shortage" with scenarios {
-  with_tool(() => {
-    write_file("old.maps", reserving_two)
-    expect run_with("--keep old.maps", "a vec5").stderr.starts_with("slotpack: <stdin>:2: ")
-    expect run_keeping("{reserving_two}  b slot[3].x smooth\n", all_read("a vec4")).stderr
-      == "slotpack: old.maps:9: `b` isn't in the producer's map\n"
-    expect run_keeping(reserving_two, all_read("a vec4"), "--slots 0").exit_code == 2
   })
 }

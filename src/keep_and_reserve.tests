@@ -49,6 +49,48 @@ test "a value in a slot that's now reserved moves, and the others stay" with sce
   })
 }
 
+test "a value that's only partly in a reserved slot moves as a whole" with scenarios {
+  maps = """
+    producer p
+      m[0]  slot[0].xyzw  smooth
+      m[1]  slot[1].xyzw  smooth
+      pos   slot[2].xyzw  smooth
+
+    consumer lit
+      m[0]  slot[0].xyzw  smooth
+      m[1]  slot[1].xyzw  smooth
+
+    consumer shadow
+      pos   slot[2].xyzw  smooth
+
+    """
+  stages = "producer p; out m mat2x4; out pos vec4; "
+    + "consumer lit; in m mat2x4; consumer shadow; in pos vec4"
+  stdout = """
+    Used 5 of 16 slots, which is the fewest with the kept places.
+    A fresh packing would use 4.
+    Reserved 1 slot.
+    Moved m.
+    Rebuild p, lit.
+
+    producer p
+      m[0]  slot[3].xyzw  smooth
+      m[1]  slot[4].xyzw  smooth
+      pos   slot[2].xyzw  smooth
+
+    consumer lit
+      m[0]  slot[3].xyzw  smooth
+      m[1]  slot[4].xyzw  smooth
+
+    consumer shadow
+      pos   slot[2].xyzw  smooth
+
+    """
+  with_tool(() => {
+    expect run_keeping(maps, stages, "--reserve 1") == CommandResult { stdout }
+  })
+}
+
 test "maps with the old line about rebuilding can still be kept" with scenarios {
   maps = """
     Used 3 of 16 slots, which is the fewest with the kept places.

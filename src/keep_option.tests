@@ -181,6 +181,33 @@ test "an array that's now indexed moves if its elements lie apart" with scenario
   with_tool(() => { expect run_keeping(maps, stages) == CommandResult { stdout } })
 }
 
+test "an array that's no longer indexed stays, with a line for each element" with scenarios {
+  maps = """
+    producer p
+      a[i]  slot[1+i].zw  smooth
+
+    consumer c
+      a[i]  slot[1+i].zw  smooth
+
+    """
+  stages = all_read("a vec2[2]")
+  stdout = """
+    Used 3 of 16 slots, which is the fewest with the kept places.
+    A fresh packing would use 1.
+    No stage needs rebuilding, unless its own declarations changed.
+
+    producer p
+      a[0]  slot[1].zw  smooth
+      a[1]  slot[2].zw  smooth
+
+    consumer c
+      a[0]  slot[1].zw  smooth
+      a[1]  slot[2].zw  smooth
+
+    """
+  with_tool(() => { expect run_keeping(maps, stages) == CommandResult { stdout } })
+}
+
 test "when duplicates change, each name stays if it still can" with scenarios {
   maps = """
     Used 1 of 16 slots, which is the fewest possible.
@@ -288,6 +315,29 @@ test "a shortage says if the values would fit without --keep" with scenarios {
     result = run_keeping(maps, stages, "--slots {slots}")
     expect result.exit_code == 1 and result.stdout == ""
     expect result.stderr.ends_with("\nThey would fit without --keep.\n") == (slots == 2)
+  })
+}
+
+test "a shortage doesn't suggest a split that would bring a value back past the grid"
+    with scenarios {
+  maps = """
+    producer p
+      a    slot[0].xyz  smooth
+      b    slot[1].xyz  smooth
+      c.x  slot[8].x    smooth
+      c.y  slot[9].x    smooth
+
+    consumer c
+      a    slot[0].xyz  smooth
+      b    slot[1].xyz  smooth
+      c.x  slot[8].x    smooth
+      c.y  slot[9].x    smooth
+
+    """
+  with_tool(() => {
+    result = run_keeping(maps, all_read("a vec3; b vec3; c vec2; d vec4"), "--slots 3")
+    expect result.exit_code == 1 and result.stdout == ""
+    expect result.stderr.ends_with("\nThey would fit with `split` on d.\n")
   })
 }
 
@@ -409,6 +459,43 @@ test "an array that has grown stays if it has only grown into a place that's giv
     {after}
     consumer c
     {after}
+    """
+  with_tool(() => { expect run_keeping(maps, stages) == CommandResult { stdout } })
+}
+
+test "of two arrays in a ring, the one that starts at the later slot stays" with scenarios {
+  maps = """
+    producer p
+      a[i].x  slot[0+i].x  smooth
+      a[i].y  slot[1+i].y  smooth
+      b[i].x  slot[1+i].x  smooth
+      b[i].y  slot[0+i].y  smooth
+
+    consumer c
+      a[i].x  slot[0+i].x  smooth
+      a[i].y  slot[1+i].y  smooth
+      b[i].x  slot[1+i].x  smooth
+      b[i].y  slot[0+i].y  smooth
+
+    """
+  stages = all_read("a vec2[2] indexed split; b vec2[2] indexed split")
+  stdout = """
+    Used 3 of 16 slots, which is the fewest with the kept places.
+    A fresh packing would use 2.
+    Split b.
+    Moved a.
+    Rebuild p, c.
+
+    producer p
+      a[i]    slot[0+i].zw  smooth
+      b[i].x  slot[1+i].x   smooth
+      b[i].y  slot[0+i].y   smooth
+
+    consumer c
+      a[i]    slot[0+i].zw  smooth
+      b[i].x  slot[1+i].x   smooth
+      b[i].y  slot[0+i].y   smooth
+
     """
   with_tool(() => { expect run_keeping(maps, stages) == CommandResult { stdout } })
 }

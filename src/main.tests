@@ -40,6 +40,30 @@ test "a comment ends at a lone CR, so the inputs after it aren't lost" with scen
   })
 }
 
+test "each blending mode has its own slots, and flat whole numbers share with flat fractions"
+    with scenarios {
+  stdout = """
+    Used 4 of 16 slots, which is the fewest possible.
+
+    producer p
+      a  slot[3].x     flat
+      b  slot[3].y     flat
+      c  slot[2].xy    noperspective
+      d  slot[1].xyz   smooth-centroid
+      e  slot[0].xyzw  smooth
+
+    consumer c
+      a  slot[3].x     flat
+      b  slot[3].y     flat
+      c  slot[2].xy    noperspective
+      d  slot[1].xyz   smooth-centroid
+      e  slot[0].xyzw  smooth
+
+    """
+  outputs = "a float flat; b int; c vec2 noperspective; d vec3 smooth-centroid; e vec4"
+  with_tool(() => { expect run_with("", outputs) == CommandResult { stdout } })
+}
+
 test "a stage may read nothing" with scenarios {
   with_samples(() => {
     expect run_command("--slots 0", input: "producer v\nconsumer p").stdout
@@ -82,6 +106,8 @@ test "bad input prints no maps" with scenarios {
     expect run_command("vertex") == refusal("there's no consumer")
     expect run_command("vertex wrong")
       == refusal("wrong:2: `tint vec2 smooth` doesn't match `tint vec2[2] smooth`, at vertex:3")
+    expect run_command("", input: "producer p\nout tint vec3\nconsumer c\nin tint vec3 flat\n")
+      == refusal("<stdin>:4: `tint vec3 flat` doesn't match `tint vec3 smooth`, at <stdin>:2")
     expect run_command("--slots -1 skin.pack").exit_code == 2
   })
 }
@@ -109,6 +135,25 @@ test "a split value has a line for each piece" with scenarios {
   })
 }
 
+test "a split array of matrices has a line for each column" with scenarios {
+  stdout = """
+    Used 3 of 16 slots, which is the fewest possible.
+    Split m.
+
+    producer p
+      m[i][0]  slot[0+i].xy  smooth
+      m[i][1]  slot[0+i].zw  smooth
+
+    consumer c
+      m[i][0]  slot[0+i].xy  smooth
+      m[i][1]  slot[0+i].zw  smooth
+
+    """
+  with_tool(() => {
+    expect run_with("", "m mat2[3] indexed split") == CommandResult { stdout }
+  })
+}
+
 test "a shortage and an unfinished search have their own exit codes, and print no maps"
     with scenarios {
   with_samples(() => {
@@ -120,6 +165,7 @@ test "a shortage and an unfinished search have their own exit codes, and print n
 
     unfinished = run_command("--slots 6 --steps 0", input: awkward_input())
     expect unfinished.exit_code == 3 and unfinished.stdout == ""
+    expect unfinished.stderr.ends_with("\nThey may still fit. Try a larger --steps.\n")
   })
 }
 

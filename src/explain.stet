@@ -171,7 +171,7 @@ fn permit_enough(varyings: [Varying], limits: Limits, earlier: Earlier) -> (List
   if returning.is_empty() { fail NoRoom { is_certain } }
 
   var steps = limits.steps, withheld = Set.of(returning)
-  if pack.find_room(permitting(varyings, whole), limits, Earlier {}, edit steps) == :too_little {
+  if pack.find_room(permitting(varyings, whole), limits, Earlier {}, edit steps) is :impossible {
     fail NoRoom { is_certain: true }
   }
 
@@ -179,12 +179,12 @@ fn permit_enough(varyings: [Varying], limits: Limits, earlier: Earlier) -> (List
     permitted = whole.filter(index => not withheld.has(index))
     trial = permitting(varyings, permitted)
     room = pack.find_room(trial, limits, earlier, edit steps)
-    if room == :enough {
+    if room is :found(_) {
       packing = pack.pack(trial, limits, earlier) catch _ { fail NoRoom { is_certain: false } }
       return (permitted, packing)
     }
 
-    if room == :unknown { is_certain = false }
+    if room is :gave_up { is_certain = false }
 
     // This counts down in binary.
     for index in returning {
@@ -215,7 +215,7 @@ fn without_needless(
       if steps < limits.unreserved() { break }
       steps -= limits.unreserved()
       trial[index].may_split = false
-      if pack.find_room(trial, limits, earlier, edit steps) != :enough {
+      if pack.find_room(trial, limits, earlier, edit steps) is not :found(_) {
         trial[index].may_split = true
       } else if keep.could_return(trial[index], earlier, limits.reserved) {
         is_settled = false  // Its earlier place is free now, so the others get another try.

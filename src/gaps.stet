@@ -7,7 +7,7 @@
 import ./blocks { Arrangement, Blocks, Shape, Spot }
 import ./demand { Demand, free_count }
 import ./floor { Floor, Parts, Slot, all_parts, mark, parts_at, widest_gap }
-import ./strip { Outcome }
+import ./search { Outcome }
 import ./value { Blend, parts_per_slot }
 
 // The blocks of one shape that aren't placed yet. Adding up `left * weight` over all the kinds
@@ -57,7 +57,12 @@ pub fn lower_bound(floor: Floor, blocks: Blocks) -> Size {
 }
 
 // Each move that's taken back uses up one of `steps`, so the first try is free.
-pub fn arrange(floor: Floor, blocks: Blocks, slots: Size, edit steps: Size) -> Outcome {
+pub fn arrange(
+  floor: Floor,
+  blocks: Blocks,
+  slots: Size,
+  edit steps: Size,
+) -> Outcome<Arrangement> {
   if lower_bound(floor, blocks) > slots { return :impossible }
 
   var search = Search.new(floor, blocks, slots), path = List<Move>()

@@ -8,6 +8,7 @@ import ./keep { Kept }
 import ./layout { Layout }
 import ./link { Varying }
 import ./piece { Piece, Placement, Span }
+import ./search { Outcome }
 import ./split { Item, Plan }
 import ./strip
 import ./value { Blend }
@@ -27,8 +28,6 @@ pub data Need { blend: Blend, members: List<Size>, bound: Bound }
 // `needs` take no account of where the kept values lie, and `around_kept` is a bound that does.
 // `found` and `around_kept` count from the start of the grid, so they include the reserved slots.
 pub data Shortage { needs: List<Need>, reserved: Size, found: Size?, kept: Kept, around_kept: Size }
-
-pub type Room = enough | too_little | unknown
 
 pub fn Limits.unreserved(self) -> Size { @slots - @reserved }
 
@@ -109,21 +108,22 @@ fn has_doubtful_split(plans: [Plan]) -> Bool {
 
 // Whether a search finds room for the varyings. It's quicker than packing them, since it doesn't
 // decide which to split or where they go. It spends `steps`, and not those of the limits.
-pub fn find_room(varyings: [Varying], limits: Limits, earlier: Earlier, edit steps: Size) -> Room {
+pub fn find_room(
+  varyings: [Varying],
+  limits: Limits,
+  earlier: Earlier,
+  edit steps: Size,
+) -> Outcome<()> {
   Limits { slots, reserved, .. } = limits
   needs = estimate_needs(varyings)
-  if least_slots(needs, reserved) > slots { return :too_little }
+  if least_slots(needs, reserved) > slots { return :impossible }
 
   kept = keep.choose(varyings, earlier, reserved)
-  if keep.end_of(kept) > slots { return :too_little }
+  if keep.end_of(kept) > slots { return :impossible }
   if not kept.is_empty() {
     blocks = finest_blocks(varyings, not_kept(varyings, kept))
     floor = floor_of(varyings, kept, reserved)
-    return match strip.fit(blocks, limits.unreserved(), edit steps, floor) {
-      :found(_) => :enough
-      :impossible => :too_little
-      :gave_up => :unknown
-    }
+    return strip.fit(blocks, limits.unreserved(), edit steps, floor).map(_ => ())
   }
 
   var used: Int = reserved, least: Int = reserved
@@ -133,7 +133,7 @@ pub fn find_room(varyings: [Varying], limits: Limits, earlier: Earlier, edit ste
     least += best.bound.slots
   }
 
-  if used <= slots { :enough } else if least > slots { :too_little } else { :unknown }
+  if used <= slots { :found(()) } else if least > slots { :impossible } else { :gave_up }
 }
 
 fn not_kept(varyings: [Varying], kept: Kept) -> List<Size> {

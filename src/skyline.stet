@@ -6,9 +6,8 @@
 // first run of columns with the most room. A move puts the valley's leftmost block on its floor,
 // or else gives up the whole floor.
 import ./blocks { Blocks, Shape, Spot }
+import ./search { Outcome }
 import ./value { parts_per_slot }
-
-pub type Outcome = found(List<Spot>) | impossible | gave_up
 
 // How many slots are left in each column.
 type Room = [Int; parts_per_slot]
@@ -39,7 +38,7 @@ type Search {
 }
 
 // Each move that's taken back uses up one of `steps`, so the first try is free.
-pub fn arrange(blocks: Blocks, slots: Size, edit steps: Size) -> Outcome {
+pub fn arrange(blocks: Blocks, slots: Size, edit steps: Size) -> Outcome<List<Spot>> {
   var search = Search.new(blocks), path = List<Move>()
   var room: Room = [Int(slots); parts_per_slot], tried: Move? = none
   if search.is_hopeless(room) { return :impossible }

@@ -3,7 +3,7 @@ import ./helpers { SmallHeight, blocks_of, is_arrangement_of }
 import ./slow_brute_force
 import ./value { Width }
 
-fn outcome_of(sizes: [(Int, Int)], slots: Size, steps: Size = 1_000_000) -> Outcome {
+fn outcome_of(sizes: [(Int, Int)], slots: Size, steps: Size = 1_000_000) -> Outcome<List<Spot>> {
   var left = steps
   arrange(blocks_of(sizes), slots, edit left)
 }

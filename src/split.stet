@@ -6,6 +6,7 @@
 import ./blocks { Arrangement, Blocks, Bound, Shape }
 import ./floor { Floor }
 import ./piece { Piece }
+import ./search { Outcome }
 import ./strip
 import ./value { Blend }
 
@@ -88,8 +89,6 @@ type Joiner {
   splits: Splits = :unsplit,
 }
 
-type Joining = joined | impossible | gave_up
-
 // Takes items whose divisible ones are arranged as atoms, and returns the pieces that they end up
 // in. Large items are joined first, and a matrix that can't be whole may still keep whole columns.
 fn Joiner.join_all(edit self, items: [Item]) -> List<Item> {
@@ -123,13 +122,13 @@ fn Joiner.join_in_order(edit self, items: [Item], edit done: List<Item>) -> List
 // that's only known to be needed if the last try that failed was ruled out.
 fn Joiner.join_most(edit self, items: [Item]) -> Size {
   var failure = @join(items)
-  if failure == :joined { return items.size }
+  if failure is :found(_) { return items.size }
 
   var joined: Size = 0, too_many = items.size
   while too_many - joined > 1 {
     middle = (joined + too_many) / 2
     outcome = @join(items[joined..middle])
-    if outcome == :joined { joined = middle } else { (too_many, failure) = (middle, outcome) }
+    if outcome is :found(_) { joined = middle } else { (too_many, failure) = (middle, outcome) }
   }
 
   @splits = if failure == :gave_up or @splits == :doubtful { :doubtful } else { :needed }
@@ -137,7 +136,7 @@ fn Joiner.join_most(edit self, items: [Item]) -> Size {
 }
 
 // Changes nothing but the steps if the joined pieces aren't found to fit.
-fn Joiner.join(edit self, items: [Item]) -> Joining {
+fn Joiner.join(edit self, items: [Item]) -> Outcome<()> {
   var joined = copy @blocks
   for item in items {
     joined.remove(item.atom_shape(), item.piece.atom_count())
@@ -148,7 +147,7 @@ fn Joiner.join(edit self, items: [Item]) -> Joining {
     :found(arrangement) => {
       @blocks = joined
       @arrangement = arrangement
-      :joined
+      :found(())
     }
     :impossible => :impossible
     :gave_up => :gave_up

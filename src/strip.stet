@@ -3,13 +3,12 @@
 import ./blocks { Arrangement, Blocks, Bound, Shape, Spot }
 import ./floor { Floor }
 import ./gaps
+import ./search { Outcome }
 import ./skyline
 import ./value { parts_per_slot }
 
 // The arrangement is known to be the shortest if it meets the bound.
 pub data Best { arrangement: Arrangement, bound: Bound }
-
-pub type Outcome = found(Arrangement) | impossible | gave_up
 
 pub fn lower_bound(blocks: Blocks, floor: Floor?) -> Bound {
   kept = floor else return blocks.lower_bound()
@@ -39,7 +38,12 @@ pub fn shortest(blocks: Blocks, edit steps: Size, floor: Floor? = none) -> Best 
 }
 
 // Uses at most half of the steps that are left, so that a hard question doesn't starve later ones.
-pub fn fit(blocks: Blocks, slots: Size, edit steps: Size, floor: Floor? = none) -> Outcome {
+pub fn fit(
+  blocks: Blocks,
+  slots: Size,
+  edit steps: Size,
+  floor: Floor? = none,
+) -> Outcome<Arrangement> {
   var allowance: Size = steps.ceil_div(2)
   steps -= allowance
   outcome = match floor {
@@ -51,7 +55,7 @@ pub fn fit(blocks: Blocks, slots: Size, edit steps: Size, floor: Floor? = none) 
   outcome
 }
 
-fn arrange(blocks: Blocks, slots: Size, edit steps: Size) -> Outcome {
+fn arrange(blocks: Blocks, slots: Size, edit steps: Size) -> Outcome<Arrangement> {
   if blocks.lower_bound().slots > slots { return :impossible }
 
   // Two kinds of block need no search. Nothing can lie beside one that fills its slots, so those go

@@ -7,12 +7,8 @@
 import ./blocks { Arrangement, Blocks, Shape, Spot }
 import ./demand { Demand, free_count }
 import ./floor { Floor, Parts, Slot, all_parts, mark, parts_at, widest_gap }
-import ./search { Outcome }
+import ./search { Kind, Kinds, Outcome }
 import ./value { Blend, parts_per_slot }
-
-// The blocks of one shape that aren't placed yet. Adding up `left * weight` over all the kinds
-// gives a number that no other choice of blocks has.
-type Kind { shape: Shape, left: Size, weight: Int }
 
 // The blocks of one width and blending mode that are left are among the kinds `first..end`, and
 // `first` is the tallest.
@@ -101,31 +97,24 @@ fn start(floor: Floor, blocks: Blocks) -> Position {
 }
 
 fn Search.new(floor: Floor, blocks: Blocks, slots: Int) -> Search {
+  Kinds { kinds, has_codes } = Kinds.of(blocks)
   var search = Search {
     floor,
     slots,
     demands: demand.beside(floor),
     single_weights: List.filled(Blend.all.size, 0),
-    dead_ends: Set(),
+    dead_ends: if has_codes { Set() } else { none },
   }
 
-  var weight: Int? = 1
-  for _, count in blocks.counts { weight = weight?.checked_mul(count + 1) }
-  if weight is none { search.dead_ends = none }
-
-  var next_weight = Int(weight is not none)
-  for shape in blocks.counts.keys()
-      .sorted_by(each => (-each.width, Int(each.blend), -each.height)) {
-    count = blocks.counts[shape]
-    if count == 0 or fills_one_slot(shape) { continue }
-    search.add(shape, count, next_weight)
-    next_weight *= count + 1
+  for kind in kinds {
+    if not fills_one_slot(kind.shape) { search.add(kind) }
   }
 
   search
 }
 
-fn Search.add(edit self, shape: Shape, count: Size, weight: Int) {
+fn Search.add(edit self, kind: Kind) {
+  Kind { shape, left: count, weight } = kind
   Shape { width, height, blend } = shape
   edit demand = @demands[Int(blend)]
   if shape.area() == 1 {
@@ -141,7 +130,7 @@ fn Search.add(edit self, shape: Shape, count: Size, weight: Int) {
     @shelves.push(Shelf { width, blend, first: @kinds.size, end: @kinds.size })
   }
 
-  @kinds.push(Kind { shape, left: count, weight })
+  @kinds.push(kind)
   @shelves[@shelves.size - 1].end += 1
 }
 

@@ -5,16 +5,12 @@
 // search only tracks how much room is left in each column, and always works on the valley: the
 // first run of columns with the most room. A move puts the valley's leftmost block on its floor,
 // or else gives up the whole floor.
-import ./blocks { Blocks, Shape, Spot }
-import ./search { Outcome }
+import ./blocks { Blocks, Spot }
+import ./search { Kind, Kinds, Outcome }
 import ./value { parts_per_slot }
 
 // How many slots are left in each column.
 type Room = [Int; parts_per_slot]
-
-// The blocks of one shape that aren't placed yet. Adding up `left * weight` over all the kinds
-// gives a number that no other choice of blocks has.
-type Kind { shape: Shape, left: Size, weight: Int }
 
 // The blocks of one width that are left are among the kinds `first..end`, and `first` is the
 // tallest. `stacked` is their total height.
@@ -67,27 +63,18 @@ pub fn arrange(blocks: Blocks, slots: Size, edit steps: Size) -> Outcome<List<Sp
 }
 
 fn Search.new(blocks: Blocks) -> Search {
-  // Small blocks are kept for last, since they're the best at evening out the columns.
-  shapes = blocks.counts.keys().sorted_by(shape => (-shape.width, -shape.height))
+  Kinds { kinds, has_codes } = take Kinds.of(blocks)
+  var search = Search { kinds, dead_ends: if has_codes { Set() } else { none } }
+  for index, kind in search.kinds {
+    search.area += kind.left * kind.shape.area()
+    search.code += kind.left * kind.weight
 
-  var kinds = List<Kind>(), weight: Int? = 1
-  for shape in shapes {
-    kinds.push(Kind { shape, left: 0, weight: weight else 0 })
-    weight = weight?.checked_mul(blocks.counts[shape] + 1)
+    edit shelf = search.by_width[kind.shape.width]
+    if shelf.first == shelf.end { shelf.first = index }
+    shelf.end = index + 1
+    shelf.stacked += kind.left * kind.shape.height
   }
 
-  var search = Search { kinds, dead_ends: Set() }
-  if weight is none {
-    search.dead_ends = none
-    for edit kind in search.kinds { kind.weight = 0 }
-  }
-
-  // Each shelf starts out empty, just past its last kind, and grows backward as blocks are counted.
-  for index, shape in shapes {
-    search.by_width[shape.width] = Shelf { first: index + 1, end: index + 1 }
-  }
-
-  for index, shape in shapes { search.count(index, blocks.counts[shape]) }
   search
 }
 

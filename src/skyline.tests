@@ -1,4 +1,5 @@
 import random
+import ./blocks { Shape }
 import ./helpers { SmallHeight, blocks_of, is_arrangement_of }
 import ./slow_brute_force
 import ./value { Width }

@@ -1,7 +1,7 @@
 // Arranges blocks in as few slots as the search can find. With no floor, they have to be of one
 // blending mode. With one, they may be of any, and they go around its kept values.
 import ./blocks { Arrangement, Blocks, Bound, Shape, Spot }
-import ./floor { Floor }
+import ./floor { Floor, Parts, all_parts, parts_at }
 import ./gaps
 import ./search { Outcome }
 import ./skyline
@@ -86,18 +86,17 @@ fn arrange(blocks: Blocks, slots: Size, edit steps: Size) -> Outcome<Arrangement
 
 // Puts single parts in the first gaps, and then in new slots.
 fn add_singles(edit spots: List<Spot>, single: Shape, count: Size) {
-  // Each slot has a bit for each part that's taken.
-  var taken = List.filled(slots_used(spots) + count.ceil_div(parts_per_slot), u8(0))
+  var taken = List.filled(slots_used(spots) + count.ceil_div(parts_per_slot), Parts(0))
   for spot in spots {
-    mask = u8(((1 << spot.shape.width) - 1) << spot.part)
-    for slot in spot.slot..spot.slot + spot.shape.height { taken[slot] |= mask }
+    parts = parts_at(spot.part, spot.shape.width)
+    for slot in spot.slot..spot.slot + spot.shape.height { taken[slot] |= parts }
   }
 
   var slot = 0
   for _ in 0..count {
-    while taken[slot] == 0b1111 { slot += 1 }
+    while taken[slot] == all_parts { slot += 1 }
     part = (~taken[slot]).trailing_zeros()
-    taken[slot] |= 1 << part
+    taken[slot] |= parts_at(part, 1)
     spots.push(Spot { shape: single, slot, part })
   }
 }

@@ -4,7 +4,21 @@
 // has grown into another just if a piece of it runs into the first slot of the other's piece.
 import graph
 import ./blocks { Spot }
+import ./lanes { clashes }
+import ./piece { Placement }
 import ./value { Blend, parts_per_slot }
+
+// Whether one piece of a split array runs into another. An array has at most 16 pieces.
+pub fn has_grown_into_itself(pieces: [Placement]) -> Bool {
+  any at, a in pieces {
+    pieces[..at].any(b => {
+      a.slot < b.end_slot()
+        and b.slot < a.end_slot()
+        and a.part < b.end_part()
+        and b.part < a.end_part()
+    })
+  }
+}
 
 data Reach { array: Int, spot: Spot }
 
@@ -36,10 +50,7 @@ fn waits_for(arrays: [List<Spot>]) -> graph.Graph {
     for Reach { array, spot } in starting {
       for blend in Blend.all {
         for part in 0..parts_per_slot {
-          if blend == spot.shape.blend and not (spot.part <= part < spot.part + spot.shape.width) {
-            continue
-          }
-
+          if not clashes(spot, blend, part) { continue }
           if covering(edit open[Int(blend)][part], spot.slot) is some(other) {
             edges.push((count + other, array))
           }

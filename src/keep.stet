@@ -1,12 +1,12 @@
 // Decides which values stay where an earlier run put them.
-import sorted { SortedMap }
-import ./blocks { Spot }
+import ./blocks { Shape, Spot }
 import ./earlier { Earlier }
 import ./growth
+import ./lanes { Lanes }
 import ./link { Varying }
-import ./piece { Cell, Placement, Span }
+import ./piece { Placement }
 import ./reuse
-import ./value { Blend, parts_per_slot }
+import ./value { Blend }
 
 // `place` is an index of the earlier places.
 pub data Stay { place: Size, placements: List<Placement> }
@@ -46,16 +46,16 @@ type Keeper { kept: Kept, taken: Lanes }
 // Each one stays if it has room.
 fn Keeper.keep_each(edit self, take candidates: List<Candidate>) {
   for candidate in take candidates {
-    if @kept.has(candidate.owner) { continue }
-    if @taken.add_all(candidate.stay.placements, candidate.blend) {
-      @kept[candidate.owner] = candidate.stay
-    }
+    if not @has_room(candidate) { continue }
+    for placement in candidate.stay.placements { @taken.add(placement.spot(candidate.blend)) }
+    @kept[candidate.owner] = candidate.stay
   }
 }
 
 // An array waits until all that it has grown into have stayed or moved. One that has to move anyway
 // may break a ring, so each group is looked at again when its turn comes.
 fn Keeper.settle(edit self, take grown: List<Candidate>) {
+  grown.retain(each => not growth.has_grown_into_itself(each.stay.placements))
   var waiting: List<List<Candidate>> = [grown]
   while waiting.pop() is some(arrays) {
     open = arrays.filter(each => @has_room(each))
@@ -68,21 +68,13 @@ fn Keeper.settle(edit self, take grown: List<Candidate>) {
   }
 }
 
-// It leaves all as it was.
-fn Keeper.has_room(edit self, candidate: Candidate) -> Bool {
-  Candidate { owner, blend, stay, .. } = candidate
-  if @kept.has(owner) or not @taken.add_all(stay.placements, blend) { return false }
-  @taken.remove_all(stay.placements, blend)
-  true
+// A value that already stays under another name has no room for a second place.
+fn Keeper.has_room(self, candidate: Candidate) -> Bool {
+  not @kept.has(candidate.owner)
+    and not candidate.stay.placements.any(each => @taken.blocks(each.spot(candidate.blend)))
 }
 
-fn Candidate.spots(self) -> List<Spot> {
-  @stay.placements.map(each => Spot {
-    shape: each.piece.shape(@blend),
-    slot: each.slot,
-    part: each.part,
-  })
-}
+fn Candidate.spots(self) -> List<Spot> { @stay.placements.map(each => each.spot(@blend)) }
 
 // The index of a name's earlier place, unless any of that is now reserved.
 fn unreserved_place(earlier: Earlier, name: Str, reserved: Size) -> Size? {
@@ -123,7 +115,13 @@ fn in_turn(
   var shown = Lanes.new()
   for candidate in candidates {
     place = earlier.places[candidate.stay.place]
-    for cell in place.cells { shown.add(Area.of_cell(cell), place.blend) }
+    for cell in place.cells {
+      shown.add(Spot {
+        shape: Shape { width: 1, height: 1, blend: place.blend },
+        slot: cell.slot,
+        part: cell.part,
+      })
+    }
   }
 
   var others = List<Candidate>(), grown = List<Candidate>()
@@ -131,7 +129,7 @@ fn in_turn(
     was_indexed = earlier.places[candidate.stay.place].stride is not none
     if was_indexed
         and candidate.stay.placements.any(
-          each => shown.blocks(Area.of_later_elements(each), candidate.blend)
+          each => shown.blocks(later_elements(each, candidate.blend))
         ) {
       grown.push(candidate)
     } else {
@@ -143,68 +141,9 @@ fn in_turn(
   (others, grown)
 }
 
-// Some parts of the slots `start..end`.
-data Area { start: Int, end: Int, parts: Span }
-
-fn Area.of_cell(cell: Cell) -> Area {
-  Area { start: cell.slot, end: cell.slot + 1, parts: Span { start: cell.part, size: 1 } }
-}
-
-fn Area.of_piece(placement: Placement) -> Area {
-  parts = Span { start: placement.part, size: placement.piece.rows.size }
-  Area { start: placement.slot, end: placement.end_slot(), parts }
-}
-
-fn Area.of_later_elements(placement: Placement) -> Area {
-  Area { ..Area.of_piece(placement), start: placement.slot + placement.piece.columns.size }
-}
-
-// For each blending mode and part, the start and end of each run of slots that's taken. It holds
-// runs and not slots, because nothing has been compared with the size of the grid yet.
-type Lanes { runs: List<SortedMap<Int, Int>> }
-
-fn Lanes.new() -> Lanes {
-  Lanes { runs: List.filled_by(Blend.all.size * parts_per_slot, _ => SortedMap<Int, Int>.new()) }
-}
-
-fn lane(blend: Blend, part: Int) -> Int { Int(blend) * parts_per_slot + part }
-
-// Whether any of these parts is taken, or any of their slots has another blending mode.
-fn Lanes.blocks(self, area: Area, blend: Blend) -> Bool {
-  if area.start == area.end { return false }
-  for other in Blend.all {
-    for part in 0..parts_per_slot {
-      if other == blend and not area.parts.has(part) { continue }
-      var before_end = @runs[lane(other, part)].iter().less_than(area.end).descending()
-      if before_end.next() is some(run) and run.value > area.start { return true }
-    }
-  }
-
-  false
-}
-
-fn Lanes.add(edit self, area: Area, blend: Blend) {
-  for part in area.parts.start..area.parts.end() {
-    _ = @runs[lane(blend, part)].put(area.start, area.end)
-  }
-}
-
-// Adds all of a value's pieces, or none if there's no room. One piece may be in another's way.
-fn Lanes.add_all(edit self, placements: [Placement], blend: Blend) -> Bool {
-  for at, placement in placements {
-    if @blocks(Area.of_piece(placement), blend) {
-      @remove_all(placements[..at], blend)
-      return false
-    }
-
-    @add(Area.of_piece(placement), blend)
-  }
-
-  true
-}
-
-fn Lanes.remove_all(edit self, placements: [Placement], blend: Blend) {
-  for added in placements {
-    for part in added.part..added.end_part() { _ = @runs[lane(blend, part)].remove(added.slot) }
-  }
+fn later_elements(placement: Placement, blend: Blend) -> Spot {
+  var spot = placement.spot(blend)
+  spot.slot += placement.piece.columns.size
+  spot.shape.height -= placement.piece.columns.size
+  spot
 }

@@ -143,8 +143,8 @@ fn not_kept(varyings: [Varying], kept: Kept) -> List<Size> {
 fn floor_of(varyings: [Varying], kept: Kept, reserved: Size) -> Floor {
   var spots = List<Spot>()
   for owner, stay in kept {
-    for Placement { piece, slot, part } in stay.placements {
-      spots.push(Spot { shape: piece.shape(varyings[owner].blend), slot: slot - reserved, part })
+    for placement in stay.placements {
+      spots.push(Spot { ..placement.spot(varyings[owner].blend), slot: placement.slot - reserved })
     }
   }
 

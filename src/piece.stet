@@ -1,5 +1,5 @@
 // The pieces that values are cut into, and where each number of a placed piece lies.
-import ./blocks { Shape }
+import ./blocks { Shape, Spot }
 import ./value { Blend, Length, ValueType, Width, max_length }
 
 pub type Index = Int where 0 <= it < max_length
@@ -88,6 +88,10 @@ pub fn Placement.by_element(self) -> List<Placement> {
     slot: @slot + i * @piece.columns.size,
     part: @part,
   })
+}
+
+pub fn Placement.spot(self, blend: Blend) -> Spot {
+  Spot { shape: @piece.shape(blend), slot: @slot, part: @part }
 }
 
 pub fn Placement.end_slot(self) -> Int { @slot + @piece.height() }

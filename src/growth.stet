@@ -2,11 +2,45 @@
 //
 // The maps don't give an indexed array's length. But arrays only grow toward later slots, so one
 // has grown into another just if a piece of it runs into the first slot of the other's piece.
+//
+// That's asked in two ways, because neither can do the other's job:
+// - `Footprints` says whether an array has grown into any value at all, which needn't be an array.
+//   It picks out the arrays that have to wait, but can't say what they wait for.
+// - `groups` says which of those have grown into which. It's asked again whenever some drop out, so
+//   it's only given the ones that are still waiting.
 import graph
-import ./blocks { Spot }
-import ./lanes { clashes }
+import ./blocks { Shape, Spot }
+import ./earlier { Place }
+import ./lanes { Lanes, clashes }
 import ./piece { Placement }
 import ./value { Blend, parts_per_slot }
+
+// The parts that the earlier maps list for some values. For an indexed array, those are just its
+// first element's.
+pub type Footprints { listed: Lanes }
+
+pub fn Footprints.new() -> Footprints { Footprints { listed: Lanes.new() } }
+
+pub fn Footprints.add(edit self, place: Place) {
+  shape = Shape { width: 1, height: 1, blend: place.blend }
+  for cell in place.cells {
+    @listed.add(Spot { shape, slot: cell.slot, part: cell.part })
+  }
+}
+
+// Takes a value's earlier place, and its pieces there at today's length. Only an array that was
+// indexed can have grown, since any other that changed its length has already lost its place.
+pub fn Footprints.are_grown_into(self, place: Place, pieces: [Placement]) -> Bool {
+  place.stride is not none
+    and pieces.any(piece => @listed.blocks(later_elements(piece, place.blend)))
+}
+
+fn later_elements(placement: Placement, blend: Blend) -> Spot {
+  var spot = placement.spot(blend)
+  spot.slot += placement.piece.columns.size
+  spot.shape.height -= placement.piece.columns.size
+  spot
+}
 
 // Whether one piece of a split array runs into another. An array has at most 16 pieces.
 pub fn has_grown_into_itself(pieces: [Placement]) -> Bool {

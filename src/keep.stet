@@ -1,7 +1,7 @@
 // Decides which values stay where an earlier run put them.
-import ./blocks { Shape, Spot }
+import ./blocks { Spot }
 import ./earlier { Earlier }
-import ./growth
+import ./growth { Footprints }
 import ./lanes { Lanes }
 import ./link { Varying }
 import ./piece { Placement }
@@ -17,9 +17,19 @@ pub type Kept = Map<Size, Stay>
 // A name whose earlier place would do for its varying, if no other value were in the way.
 data Candidate { name: Text, owner: Size, blend: Blend, stay: Stay }
 
+// The names take turns in order. But an array that has grown into another's place mustn't push that
+// out, so such arrays come last.
 pub fn choose(varyings: [Varying], earlier: Earlier, reserved: Size) -> Kept {
   if earlier.places.is_empty() { return Kept() }
 
+  (others, grown) = set_grown_apart(candidates_by_name(varyings, earlier, reserved), earlier)
+  var keeper = Keeper { kept: Kept(), taken: Lanes.new() }
+  keeper.keep_each(others)
+  keeper.settle(grown)
+  keeper.kept
+}
+
+fn candidates_by_name(varyings: [Varying], earlier: Earlier, reserved: Size) -> List<Candidate> {
   var candidates = List<Candidate>()
   for owner, varying in varyings {
     for name in varying.names {
@@ -34,16 +44,36 @@ pub fn choose(varyings: [Varying], earlier: Earlier, reserved: Size) -> Kept {
     }
   }
 
-  (others, grown) = in_turn(candidates, earlier)
-  var keeper = Keeper { kept: Kept(), taken: Lanes.new() }
-  keeper.keep_each(others)
-  keeper.settle(grown)
-  keeper.kept
+  candidates.sort_by(each => each.name[..])
+  candidates
+}
+
+// The second list has the arrays that have grown into any candidate's earlier place, even their
+// own.
+fn set_grown_apart(
+  take candidates: List<Candidate>,
+  earlier: Earlier,
+) -> (List<Candidate>, List<Candidate>) {
+  if earlier.places.all(place => place.stride is none) { return (candidates, []) }
+
+  var footprints = Footprints.new()
+  for candidate in candidates { footprints.add(earlier.places[candidate.stay.place]) }
+
+  var others = List<Candidate>(), grown = List<Candidate>()
+  for candidate in take candidates {
+    if footprints.are_grown_into(earlier.places[candidate.stay.place], candidate.stay.placements) {
+      grown.push(candidate)
+    } else {
+      others.push(candidate)
+    }
+  }
+
+  (others, grown)
 }
 
 type Keeper { kept: Kept, taken: Lanes }
 
-// Each one stays if it has room.
+// Each one stays if it has room. None may have grown into itself.
 fn Keeper.keep_each(edit self, take candidates: List<Candidate>) {
   for candidate in take candidates {
     if not @has_room(candidate) { continue }
@@ -56,12 +86,18 @@ fn Keeper.keep_each(edit self, take candidates: List<Candidate>) {
 // may break a ring, so each group is looked at again when its turn comes.
 fn Keeper.settle(edit self, take grown: List<Candidate>) {
   grown.retain(each => not growth.has_grown_into_itself(each.stay.placements))
+
+  // The arrays of a ring all wait for each other, so they take turns in this order, which the
+  // groups keep. It's sorted before they're grouped, since it also decides between rival
+  // duplicates.
+  grown.sort_by(each => (-each.first_slot(), each.name[..]))
+
   var waiting: List<List<Candidate>> = [grown]
   while waiting.pop() is some(arrays) {
     open = arrays.filter(each => @has_room(each))
     groups = growth.groups(open.map(each => each.spots()))
     if groups.size == 1 {
-      @keep_each(open)
+      @keep_each(open)  // This is one array, or a ring that nothing broke.
     } else {
       for group in reverse groups { waiting.push(group.map(at => open[at])) }
     }
@@ -73,6 +109,9 @@ fn Keeper.has_room(self, candidate: Candidate) -> Bool {
   not @kept.has(candidate.owner)
     and not candidate.stay.placements.any(each => @taken.blocks(each.spot(candidate.blend)))
 }
+
+// The slot of its first line in the earlier maps.
+fn Candidate.first_slot(self) -> Size { @stay.placements[0].slot }
 
 fn Candidate.spots(self) -> List<Spot> { @stay.placements.map(each => each.spot(@blend)) }
 
@@ -100,50 +139,4 @@ pub fn end_of(kept: Kept) -> Size { kept.map((_, stay) => stay.end_slot()).max()
 
 pub fn Stay.end_slot(self) -> Size {
   @placements.map(each => each.end_slot()).max() else panic("a value has a piece")
-}
-
-// They go in order of name. But an array that has grown into another's place mustn't push that out,
-// so those are returned apart, to come last. Of them, the one that starts at the latest slot is
-// first.
-fn in_turn(
-  take candidates: List<Candidate>,
-  earlier: Earlier,
-) -> (List<Candidate>, List<Candidate>) {
-  candidates.sort_by(each => each.name[..])
-  if earlier.places.all(place => place.stride is none) { return (candidates, []) }
-
-  var shown = Lanes.new()
-  for candidate in candidates {
-    place = earlier.places[candidate.stay.place]
-    for cell in place.cells {
-      shown.add(Spot {
-        shape: Shape { width: 1, height: 1, blend: place.blend },
-        slot: cell.slot,
-        part: cell.part,
-      })
-    }
-  }
-
-  var others = List<Candidate>(), grown = List<Candidate>()
-  for candidate in take candidates {
-    was_indexed = earlier.places[candidate.stay.place].stride is not none
-    if was_indexed
-        and candidate.stay.placements.any(
-          each => shown.blocks(later_elements(each, candidate.blend))
-        ) {
-      grown.push(candidate)
-    } else {
-      others.push(candidate)
-    }
-  }
-
-  grown.sort_by(each => -earlier.places[each.stay.place].cells[0].slot)
-  (others, grown)
-}
-
-fn later_elements(placement: Placement, blend: Blend) -> Spot {
-  var spot = placement.spot(blend)
-  spot.slot += placement.piece.columns.size
-  spot.shape.height -= placement.piece.columns.size
-  spot
 }

@@ -24,6 +24,7 @@ pub type Reason =
   | parts  // There are too many parts.
   | tall   // One block is too high, and can't lie beside those that fill their slots.
   | wide   // The blocks that are two or more parts wide can't all lie beside each other.
+  | kept   // Counting shows that the kept values leave too little room.
   | tried  // The search ruled out every arrangement.
 
 pub data Bound { slots: Total, reason: Reason }

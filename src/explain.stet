@@ -34,8 +34,8 @@ pub fn explain(
 
   text.add("\n")
   if shortage.needs.size > 1 { text.add("\nDifferent blending modes can't share a slot.") }
-  if shortage.around_kept > pack.least_slots(shortage.needs, limits.reserved) {
-    text.add("\nWith the kept places they need at least {slots(shortage.around_kept)}, ")
+  if shortage.least > pack.least_slots(shortage.needs, limits) {
+    text.add("\nWith the kept places they need at least {slots(shortage.least)}, ")
     text.add("because {kept_reason(shortage, varyings)}.")
   }
 
@@ -48,7 +48,7 @@ pub fn explain(
 }
 
 fn headline(shortage: Shortage, limits: Limits) -> Text {
-  least = shortage.least()
+  least = shortage.least
   if not shortage.is_certain(limits) and shortage.found is some(found) {
     return "the search ran out of steps. It reached {slots(found)}, and the limit is {limits.slots.with_commas()}."
   }
@@ -76,17 +76,18 @@ fn reason(need: Need, members: [Varying]) -> Text {
     }
     :wide => "too few of its wide values can lie side by side"
     :tried => ruled_out(need.bound.slots)
+    :kept => panic("a need takes no account of the kept values")
   }
 }
 
 fn kept_reason(shortage: Shortage, varyings: [Varying]) -> Text {
   for owner, stay in shortage.kept {
-    if stay.end_slot() == shortage.around_kept {
+    if stay.end_slot() == shortage.least {
       return "{varyings[owner].name()} reaches slot[{stay.end_slot() - 1}]"
     }
   }
 
-  ruled_out(shortage.around_kept)
+  ruled_out(shortage.least)
 }
 
 fn ruled_out(least: Int) -> Text {

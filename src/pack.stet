@@ -1,6 +1,8 @@
-// Packs varyings into slots. Blending modes can't share a slot, so each mode is packed by itself,
-// into a run of slots of its own. But if any value is kept, the others are packed together, around
-// it. The searches never see the reserved slots, and count from the first one after them.
+// Packs varyings into slots.
+//
+// The searches never see the reserved slots, so their counts and slot numbers start after those.
+// That goes for a Need, a Floor and a Plan. All others start at the start of the grid.
+// `Limits.in_grid` and `Limits.in_search` convert between the two.
 import ./blocks { Blocks, Bound, Shape, Spot, Total }
 import ./earlier { Earlier }
 import ./floor { Floor }
@@ -24,21 +26,24 @@ pub data Packing { layout: Layout, least: Size, kept: Kept, may_split_less: Bool
 // What one blending mode needs. `members` are indexes of varyings.
 pub data Need { blend: Blend, members: List<Size>, bound: Bound }
 
-// `found` is the fewest slots that the search reached, or none if the bounds alone were too high.
-// `needs` take no account of where the kept values lie, and `around_kept` is a bound that does.
-// `found` and `around_kept` count from the start of the grid, so they include the reserved slots.
-pub data Shortage { needs: List<Need>, reserved: Size, found: Size?, kept: Kept, around_kept: Size }
+// No layout with the kept places has fewer slots than `least`. That may be more than `needs` call
+// for, since they take no account of where the kept values lie. `found` is the fewest slots that
+// the search reached, or none if the bounds alone were too high.
+pub data Shortage { needs: List<Need>, kept: Kept, least: Total, found: Size? }
 
-pub fn Limits.unreserved(self) -> Size { @slots - @reserved }
+fn Limits.in_grid(self, slots_in_search: Total) -> Total { slots_in_search + @reserved }
 
-pub fn least_slots(needs: [Need], reserved: Size) -> Total {
-  reserved + needs.sum(need => need.bound.slots)
+fn Limits.in_search(self, slots_in_grid: Size) -> Size { slots_in_grid - @reserved }
+
+pub fn Limits.unreserved(self) -> Size { @in_search(@slots) }
+
+// How large a grid the needs call for.
+pub fn least_slots(needs: [Need], limits: Limits) -> Total {
+  limits.in_grid(needs.sum(need => need.bound.slots))
 }
 
-pub fn Shortage.least(self) -> Total { max(least_slots(@needs, @reserved), @around_kept) }
-
 // If it isn't certain, a longer search might find a packing.
-pub fn Shortage.is_certain(self, limits: Limits) -> Bool { @least() > limits.slots }
+pub fn Shortage.is_certain(self, limits: Limits) -> Bool { @least > limits.slots }
 
 // The shape of the smallest pieces that a varying may be cut into.
 pub fn finest_shape(varying: Varying) -> Shape {
@@ -53,57 +58,21 @@ pub fn pack(varyings: [Varying], limits: Limits, earlier: Earlier = Earlier {}) 
       and result.layout.slots <= limits.slots
   }
 
-  reserved = limits.reserved
-
-  // This only counts blocks, so a huge array is turned away before its elements are listed.
-  var needs = estimate_needs(varyings)
-  kept = keep.choose(varyings, earlier, reserved)
-  var around_kept = keep.end_of(kept)
-  if max(least_slots(needs, reserved), around_kept) > limits.slots {
-    fail Shortage { needs, reserved, found: none, kept, around_kept }
-  }
-
-  var placements = List.filled(varyings.size, List<Placement>()), slots = reserved
-  var plans = List<Plan>()
-  if kept.is_empty() {
-    for edit need in needs {
-      items = need.members.flat_map(owner => whole_items(varyings[owner], owner))
-      plan = split.plan(items, limits.steps)
-      place(plan, slots, edit placements)
-      need.bound = plan.bound
-      slots += plan.arrangement.slots
-      plans.push(plan)
-    }
-  } else {
-    for owner, stay in kept {
-      placements[owner] = kept_pieces(varyings[owner], stay.placements)
-    }
-
-    items = not_kept(varyings, kept).flat_map(owner => whole_items(varyings[owner], owner))
-    plan = split.plan(items, limits.steps, floor_of(varyings, kept, reserved))
-    place(plan, reserved, edit placements)
-    (slots, around_kept) = (reserved + plan.arrangement.slots, reserved + plan.bound.slots)
-    plans.push(plan)
-  }
-
-  if slots > limits.slots {
-    fail Shortage { needs, reserved, found: slots, kept, around_kept }
-  }
-
-  checked = Layout.checked(copy varyings, placements, reserved, slots)
-    else panic("the packing broke a rule")
-  least = max(least_slots(needs, reserved), around_kept)
-  Packing { layout: checked, least, kept, may_split_less: has_doubtful_split(plans) }
-}
-
-// A split that one blending mode needs is still in doubt if another mode might spare it a slot.
-fn has_doubtful_split(plans: [Plan]) -> Bool {
-  slack = plans.sum(plan => plan.slack())
-  plans.any(plan => match plan.splits {
-    :unsplit => false
-    :needed => slack > plan.slack()
-    :doubtful => true
+  job = Job.new(varyings, estimate_needs(varyings), limits, earlier)
+  plans = job.batches().map(batch => {
+    items = batch.members.flat_map(owner => whole_items(varyings[owner], owner))
+    split.plan(items, limits.steps, batch.floor)
   })
+
+  slots = limits.in_grid(plans.sum(plan => plan.arrangement.slots))
+  least = max(job.least, limits.in_grid(plans.sum(plan => plan.bound.slots)))
+  if slots > limits.slots {
+    fail Shortage { needs: job.searched_needs(plans), kept: job.kept, least, found: slots }
+  }
+
+  checked = Layout.checked(copy varyings, job.placements(plans), limits.reserved, slots)
+    else panic("the packing broke a rule")
+  Packing { layout: checked, least, kept: job.kept, may_split_less: has_doubtful_split(plans) }
 }
 
 // Whether a search finds room for the varyings. It's quicker than packing them, since it doesn't
@@ -114,41 +83,95 @@ pub fn find_room(
   earlier: Earlier,
   edit steps: Size,
 ) -> Outcome<()> {
-  Limits { slots, reserved, .. } = limits
+  // This is asked over and over, so don't work out what's kept if the needs alone say no.
   needs = estimate_needs(varyings)
-  if least_slots(needs, reserved) > slots { return :impossible }
+  if least_slots(needs, limits) > limits.slots { return :impossible }
+  job = Job.new(varyings, needs, limits, earlier) catch Shortage { .. } { return :impossible }
 
-  kept = keep.choose(varyings, earlier, reserved)
-  if keep.end_of(kept) > slots { return :impossible }
-  if not kept.is_empty() {
-    blocks = finest_blocks(varyings, not_kept(varyings, kept))
-    floor = floor_of(varyings, kept, reserved)
-    return strip.fit(blocks, limits.unreserved(), edit steps, floor).map(_ => ())
-  }
+  var used = 0, least = 0, room = limits.unreserved()
+  for Batch { members, floor } in job.batches() {
+    blocks = finest_blocks(varyings, members)
 
-  var used: Int = reserved, least: Int = reserved
-  for need in needs {
-    best = strip.shortest(finest_blocks(varyings, need.members), edit steps)
+    // A batch with a floor has the grid to itself, so it needn't be as short as it can be.
+    if floor is not none {
+      return strip.fit(blocks, room, edit steps, floor).map(_ => ())
+    }
+
+    best = strip.shortest(blocks, edit steps)
     used += best.arrangement.slots
     least += best.bound.slots
   }
 
-  if used <= slots { :found(()) } else if least > slots { :impossible } else { :gave_up }
+  if used <= room { :found(()) } else if least > room { :impossible } else { :gave_up }
 }
 
-fn not_kept(varyings: [Varying], kept: Kept) -> List<Size> {
-  List.filled_by(varyings.size, owner => Size(owner)).filter(owner => not kept.has(owner))
+// What's known before any search. `least` is as in a Shortage.
+type Job { varyings: [Varying], limits: Limits, needs: List<Need>, kept: Kept, least: Total }
+
+// Varyings that are searched together, by their indexes. The batches lie one after another.
+data Batch { members: List<Size>, floor: Floor? }
+
+// Fails if it's already plain that the varyings can't fit. So far they've only been counted, so a
+// huge array is turned away before its elements are listed.
+fn Job.new(varyings: [Varying], take needs: List<Need>, limits: Limits, earlier: Earlier) -> Job {
+  kept = keep.choose(varyings, earlier, limits.reserved)
+  least = max(least_slots(needs, limits), keep.end_of(kept))
+  if least > limits.slots { fail Shortage { needs, kept, least, found: none } }
+  Job { varyings, limits, needs, kept, least }
 }
 
-fn floor_of(varyings: [Varying], kept: Kept, reserved: Size) -> Floor {
+// Blending modes can't share a slot, so each is a batch of its own. But if any value is kept, the
+// modes compete for the empty slots around it, so all of the other values are one batch.
+fn Job.batches(self) -> List<Batch> {
+  if @kept.is_empty() {
+    return @needs.map(need => Batch { members: need.members, floor: none })
+  }
+
+  all = List.filled_by(@varyings.size, owner => Size(owner))
+  [Batch { members: all.filter(owner => not @kept.has(owner)), floor: @floor() }]
+}
+
+fn Job.floor(self) -> Floor {
   var spots = List<Spot>()
-  for owner, stay in kept {
+  for owner, stay in @kept {
     for placement in stay.placements {
-      spots.push(Spot { ..placement.spot(varyings[owner].blend), slot: placement.slot - reserved })
+      spot = placement.spot(@varyings[owner].blend)
+      spots.push(Spot { ..spot, slot: @limits.in_search(spot.slot) })
     }
   }
 
   Floor.new(spots)
+}
+
+// Takes a plan for each batch. One that's for a single blending mode may have raised its bound.
+fn Job.searched_needs(self, plans: [Plan]) -> List<Need> {
+  if not @kept.is_empty() { return copy @needs }
+  List.filled_by(@needs.size, at => Need { ..@needs[at], bound: plans[at].bound })
+}
+
+// Takes a plan for each batch, and returns the pieces of each varying, kept or not.
+fn Job.placements(self, plans: [Plan]) -> List<List<Placement>> {
+  var placements = List.filled(@varyings.size, List<Placement>()), used = 0
+  for owner, stay in @kept {
+    placements[owner] = kept_pieces(@varyings[owner], stay.placements)
+  }
+
+  for plan in plans {
+    place(plan, @limits.in_grid(used), edit placements)
+    used += plan.arrangement.slots
+  }
+
+  placements
+}
+
+// A split that one blending mode needs is still in doubt if another mode might spare it a slot.
+fn has_doubtful_split(plans: [Plan]) -> Bool {
+  slack = plans.sum(plan => plan.slack())
+  plans.any(plan => match plan.splits {
+    :unsplit => false
+    :needed => slack > plan.slack()
+    :doubtful => true
+  })
 }
 
 // An array that's no longer indexed has a line for each element, so it needs a piece for each.

@@ -60,7 +60,8 @@ test "counting is exact for more of the longest arrays than memory could hold" {
   }
 
   need = Need { blend: :smooth, members: [], bound: blocks.lower_bound() }
-  expect least_slots([need], 0) == batches * per_batch * 4 * 2_147_483_647
+  expect least_slots([need], Limits { slots: 16, steps: 0 })
+    == batches * per_batch * 4 * 2_147_483_647
 }
 
 test "no values need no slots" {
@@ -143,7 +144,7 @@ test "a kept value never moves to make room" {
     "a slot[0].y; b slot[1].z",
     "a float; b float; c vec3",
     slots: 2,
-  ) fails Shortage { found: some(3), around_kept: 3, .. }
+  ) fails Shortage { found: some(3), least: 3, .. }
 }
 
 test "an array that's no longer indexed stays, with a piece for each element" {
@@ -156,10 +157,7 @@ test "an array that's no longer indexed stays, with a piece for each element" {
 test "a kept value far past the grid is a shortage, and takes no memory" {
   (lines, outputs) =
     each(("a slot[2147483646].x", "a float"), ("a[i] slot[0+i].x", "a float[2147483647]"))
-  expect packed_around(lines, outputs, slots: 1 << 30) fails Shortage {
-    around_kept: 2_147_483_647,
-    ..,
-  }
+  expect packed_around(lines, outputs, slots: 1 << 30) fails Shortage { least: 2_147_483_647, .. }
 }
 
 test "values start after the reserved slots, which count as used" {

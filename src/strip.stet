@@ -12,7 +12,7 @@ pub data Best { arrangement: Arrangement, bound: Bound }
 
 pub fn lower_bound(blocks: Blocks, floor: Floor?) -> Bound {
   kept = floor else return blocks.lower_bound()
-  Bound { slots: gaps.lower_bound(kept, blocks), reason: :tried }
+  Bound { slots: gaps.lower_bound(kept, blocks), reason: :kept }
 }
 
 pub fn shortest(blocks: Blocks, edit steps: Size, floor: Floor? = none) -> Best {

@@ -1,20 +1,20 @@
 // Explains why values weren't packed, and what would help.
 import unicode
-import ./align { widened }
 import ./earlier { Earlier }
 import ./keep { Kept }
 import ./link { Varying }
-import ./pack { Limits, Need, Packing, Shortage }
+import ./pack { Limits, Need, Shortage }
 import ./pipeline { Stage }
-import ./report
+import ./suggest
 import ./value { parts_per_slot }
+import ./wording { reserved_line, widened }
 
 pub fn explain(
   shortage: Shortage,
   varyings: [Varying],
   consumers: [Stage],
   limits: Limits,
-  earlier: Earlier = Earlier {},
+  earlier: Earlier,
 ) -> Text {
   var readers = Map<Text, List<Text>>()
   for consumer in consumers {
@@ -22,7 +22,7 @@ pub fn explain(
   }
 
   var text = headline(shortage, limits)
-  if report.reserved_line(limits) is some(line) { text.add("\n{line}") }
+  if reserved_line(limits.reserved) is some(line) { text.add("\n{line}") }
   for need in shortage.needs {
     members = need.members.map(index => varyings[index])
     text.add("\n\n{need.blend.word} needs at least {slots(need.bound.slots)}, ")
@@ -40,7 +40,7 @@ pub fn explain(
   }
 
   text.add("\n{advice(shortage, varyings, limits, earlier)}")
-  if not shortage.kept.is_empty() and fits(varyings, limits, Earlier {}) {
+  if not shortage.kept.is_empty() and pack.fits(varyings, limits, Earlier {}) {
     text.add("\nThey would fit without --keep.")
   }
 
@@ -126,116 +126,15 @@ fn describe(varying: Varying, is_kept: Bool, readers: Map<Text, List<Text>>) -> 
 fn advice(shortage: Shortage, varyings: [Varying], limits: Limits, earlier: Earlier) -> Text {
   if not shortage.is_certain(limits) { return "They may still fit. Try a larger --steps." }
 
-  (permitted, packing) = permit_enough(varyings, limits, earlier) catch no_room {
-    if no_room.is_certain { return "Splitting more values wouldn't be enough." }
-    return "The search ran out of steps before it could tell whether more splitting would help."
-  }
-
-  // Each list of values that's suggested has been tried, so following the advice always works.
-  candidates = permitted.filter(index => packing.layout.is_split(index))
-  var enough = permitted
-  var low = 1, high = candidates.size + 1
-  while low < high {
-    middle = (low + high) / 2
-    if fits(permitting(varyings, candidates[..middle]), limits, earlier) {
-      enough = copy candidates[..middle]
-      high = middle
-    } else {
-      low = middle + 1
+  match suggest.splits(varyings, limits, earlier) {
+    :found(indexes) => {
+      names = indexes.flat_map(index => varyings[index].names)
+      "They would fit with `split` on {names.join(", ")}."
     }
+    :impossible => "Splitting more values wouldn't be enough."
+    :gave_up =>
+      "The search ran out of steps before it could tell whether more splitting would help."
   }
-
-  needed = without_needless(varyings, enough, limits, earlier)
-  if needed.size < enough.size and fits(permitting(varyings, needed), limits, earlier) {
-    enough = needed
-  }
-
-  "They would fit with `split` on {enough.flat_map(index => varyings[index].names).join(", ")}."
-}
-
-type NoRoom { is_certain: Bool }
-
-// Returns values that it's enough to permit splitting, and how they're packed then. That's usually
-// all of them. But a permission can hurt if it brings a value back to its earlier place, so each
-// choice of those is tried. The tries share one search's steps, and pay for the slots and values.
-fn permit_enough(varyings: [Varying], limits: Limits, earlier: Earlier) -> (List<Int>, Packing) {
-  whole =
-    List.filled_by(varyings.size, index => index).filter(index => not varyings[index].may_split)
-  var is_certain = true
-  _ = {
-    return (whole, pack.pack(permitting(varyings, whole), limits, earlier))
-  } catch freest {
-    is_certain = freest.is_certain(limits)
-  }
-
-  returning = whole.filter(index => keep.could_return(varyings[index], earlier, limits.reserved))
-  if returning.is_empty() { fail NoRoom { is_certain } }
-
-  var steps = limits.steps, withheld = Set.of(returning)
-  if pack.find_room(permitting(varyings, whole), limits, Earlier {}, edit steps) is :impossible {
-    fail NoRoom { is_certain: true }
-  }
-
-  loop {
-    permitted = whole.filter(index => not withheld.has(index))
-    trial = permitting(varyings, permitted)
-    room = pack.find_room(trial, limits, earlier, edit steps)
-    if room is :found(_) {
-      packing = pack.pack(trial, limits, earlier) catch _ { fail NoRoom { is_certain: false } }
-      return (permitted, packing)
-    }
-
-    if room is :gave_up { is_certain = false }
-
-    // This counts down in binary.
-    for index in returning {
-      if withheld.swap_remove(index) { break }
-      withheld.add(index)
-    }
-
-    if withheld.is_empty() { fail NoRoom { is_certain } }
-    if steps < limits.unreserved() + varyings.size { fail NoRoom { is_certain: false } }
-    steps -= limits.unreserved() + varyings.size
-  }
-}
-
-// Leaves out each of the `enough` values that the rest fit without splitting, from the last to the
-// first. The tries share one search's steps. Each also pays a step for every unreserved slot,
-// since it may fill them all, so a very long list doesn't take quadratic time.
-fn without_needless(
-  varyings: [Varying],
-  enough: [Int],
-  limits: Limits,
-  earlier: Earlier,
-) -> List<Int> {
-  var trial = permitting(varyings, enough), steps = limits.steps, is_settled = false
-  while not is_settled {
-    is_settled = true
-    for index in reverse enough {
-      if not trial[index].may_split { continue }
-      if steps < limits.unreserved() { break }
-      steps -= limits.unreserved()
-      trial[index].may_split = false
-      if pack.find_room(trial, limits, earlier, edit steps) is not :found(_) {
-        trial[index].may_split = true
-      } else if keep.could_return(trial[index], earlier, limits.reserved) {
-        is_settled = false  // Its earlier place is free now, so the others get another try.
-      }
-    }
-  }
-
-  enough.filter(index => trial[index].may_split)
-}
-
-fn permitting(varyings: [Varying], indexes: [Int]) -> List<Varying> {
-  var changed = copy varyings
-  for index in indexes { changed[index].may_split = true }
-  changed
-}
-
-fn fits(varyings: [Varying], limits: Limits, earlier: Earlier) -> Bool {
-  _ = pack.pack(varyings, limits, earlier) catch Shortage { .. } { return false }
-  true
 }
 
 fn slots(count: Int) -> Text { count.with_noun("slot", "slots") }

@@ -1,11 +1,11 @@
 // Writes each stage's map, which has a line such as `uv  slot[2].zw  smooth` for each vector.
-import ./align { widened }
 import ./layout { Layout }
 import ./line { Line, lines_of }
 import ./link { Interface }
 import ./piece { Span }
 import ./pipeline { Stage }
 import ./value { Blend, ValueType }
+import ./wording { widened }
 
 // The lines for each value that a stage writes or reads, in order of name.
 pub type StageMap = Map<Text, Text>

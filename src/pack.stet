@@ -75,6 +75,11 @@ pub fn pack(varyings: [Varying], limits: Limits, earlier: Earlier = Earlier {}) 
   Packing { layout: checked, least, kept: job.kept, may_split_less: has_doubtful_split(plans) }
 }
 
+pub fn fits(varyings: [Varying], limits: Limits, earlier: Earlier) -> Bool {
+  _ = pack(varyings, limits, earlier) catch Shortage { .. } { return false }
+  true
+}
+
 // Whether a search finds room for the varyings. It's quicker than packing them, since it doesn't
 // decide which to split or where they go. It spends `steps`, and not those of the limits.
 pub fn find_room(

@@ -5,6 +5,7 @@ import ./link { Interface }
 import ./maps { StageMap }
 import ./pack { Limits, Packing }
 import ./pipeline { Pipeline }
+import ./wording { reserved_line }
 
 pub fn report(
   pipeline: Pipeline,
@@ -20,7 +21,7 @@ pub fn report(
     text.add("A fresh packing would use {slots.with_commas()}.\n")
   }
 
-  if reserved_line(limits) is some(line) { text.add("{line}\n") }
+  if reserved_line(limits.reserved) is some(line) { text.add("{line}\n") }
   for name in pipeline.producer.values.keys().sorted() {
     if not interface.varying_of.has(name) { text.add("Removed {name}, which nobody reads.\n") }
   }
@@ -60,12 +61,6 @@ fn summary(packing: Packing, limits: Limits, earlier: Earlier) -> Text {
 
   if packing.least == packing.layout.slots { return "{used}, which is {fewest}.\n" }
   "{used}. The search ran out of steps before it could rule out {packing.least.with_commas()}.\n"
-}
-
-// A shortage has this line too.
-pub fn reserved_line(limits: Limits) -> Text? {
-  if limits.reserved == 0 { return none }
-  "Reserved {limits.reserved.with_noun("slot", "slots")}."
 }
 
 // If nothing was kept, the packing is already a fresh one.

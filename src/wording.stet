@@ -1,4 +1,4 @@
-// Lines up the columns of the maps and of a shortage's message.
+// What a successful run's report and a shortage's message write alike.
 
 const widest = 80
 
@@ -11,3 +11,8 @@ pub fn widened(width: Size, cell: Str) -> Size {
 expect widened(5, "ab") == 5
 expect widened(5, "a".repeat(80)) == 80
 expect widened(5, "a".repeat(81)) == 5
+
+pub fn reserved_line(reserved: Size) -> Text? {
+  if reserved == 0 { return none }
+  "Reserved {reserved.with_noun("slot", "slots")}."
+}

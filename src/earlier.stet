@@ -46,7 +46,7 @@ pub fn parse(source: Source) -> Earlier {
   }
 
   producer = sections[0]
-  var earlier = Earlier { producer: producer.stage, reserved }, slots = Map<Int, Slot>()
+  var earlier = Earlier { producer: producer.stage, reserved }, slots = Map<Int, ListedSlot>()
   for name, lines in producer.values {
     place = assemble(name, lines, file)
     if slots.get(place.cells[0].slot)?.owners[place.cells[0].part] is some(twin)
@@ -172,17 +172,17 @@ fn check_spacing(name: Str, lines: [Listed], file: Str) {
 
 // `line` is the first that reached the slot. `owners` are indexes of places, and `lines` says which
 // line gave each part to its owner.
-data Slot {
+data ListedSlot {
   blend: Blend,
   line: Int,
   owners: [Size?; parts_per_slot] = [none; parts_per_slot],
   lines: [Int; parts_per_slot] = [0; parts_per_slot],
 }
 
-fn occupy(edit slots: Map<Int, Slot>, lines: [Listed], owner: Size, file: Str) {
+fn occupy(edit slots: Map<Int, ListedSlot>, lines: [Listed], owner: Size, file: Str) {
   for listed in lines {
     Entry { name, first, width, blend, .. } = listed.entry
-    edit slot = slots.get_or_insert(first.slot, Slot { blend, line: listed.line })
+    edit slot = slots.get_or_insert(first.slot, ListedSlot { blend, line: listed.line })
     if slot.blend != blend {
       listed.refuse(
         file,

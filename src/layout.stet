@@ -214,10 +214,13 @@ fn position(value_type: ValueType, element: Int, column: Int, row: Int) -> Int {
 }
 
 // A slot's blending mode, and the indexes in `placements` of the piece that's in each part.
-type Slot { blend: Blend = :flat, owners: [(Int, Int); parts_per_slot] = [(0, 0); parts_per_slot] }
+type MarkedSlot {
+  blend: Blend = :flat,
+  owners: [(Int, Int); parts_per_slot] = [(0, 0); parts_per_slot],
+}
 
 // The reserved slots aren't listed, so they take no memory. `slots[0]` is the first after them.
-data Grid { reserved: Size, slots: List<Slot> }
+data Grid { reserved: Size, slots: List<MarkedSlot> }
 
 fn check_slots(
   varyings: [Varying],
@@ -254,7 +257,7 @@ fn mark_slots(
   reserved: Size,
   slots: Size,
 ) -> Grid {
-  var grid = Grid { reserved, slots: List.filled(slots - reserved, Slot {}) }
+  var grid = Grid { reserved, slots: List.filled(slots - reserved, MarkedSlot {}) }
   for v, varying in varyings {
     for i, placement in placements[v] {
       for slot in placement.slot..placement.end_slot() {

@@ -111,7 +111,7 @@ fn describe(name: Str, value_type: ValueType, line: Line) -> Words {
 }
 
 // Names some rows of a value as a shader would, as in `bones[2][1].xy`.
-pub fn spell(name: Str, value_type: ValueType, element: Str, column: Int, rows: Span) -> Text {
+fn spell(name: Str, value_type: ValueType, element: Str, column: Int, rows: Span) -> Text {
   var text = Text(name)
   if value_type.length is not none { text.add("[{element}]") }
   if value_type.columns > 1 { text.add("[{column}]") }

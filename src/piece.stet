@@ -98,18 +98,9 @@ pub fn Placement.end_slot(self) -> Int { @slot + @piece.height() }
 
 pub fn Placement.end_part(self) -> Int { @part + @piece.rows.size }
 
-// A placement keeps each of its components inside its own slots and parts, and never puts two of
-// them in one cell. So placements that don't overlap can't overwrite anything.
-pub proof fn components_lie_apart(placement: Placement, a: Component, b: Component) {
-  require placement.piece.has(a), placement.piece.has(b)
-
-  claim placement.slot <= placement.cell_of(a).slot < placement.end_slot()
-  claim placement.part <= placement.cell_of(a).part < placement.end_part()
-  claim if a != b { placement.cell_of(a) != placement.cell_of(b) }
-}
-
-// Within a placement, every element is the same number of slots past the one before, and in the
-// same parts.
+// A piece's elements lie back to back, in the same parts. The claims in line.stet only say that an
+// indexed array has some equal spacing, and this adds that it leaves no gaps. It's here for its
+// claims, so no proof has to call it.
 pub proof fn elements_are_equally_spaced(placement: Placement, a: Component, b: Component) {
   require placement.piece.has(a), placement.piece.has(b)
   require a.column == b.column, a.row == b.row

@@ -2,7 +2,7 @@
 import ./earlier { Earlier }
 import ./keep
 import ./link { Varying }
-import ./pack { Limits, Packing }
+import ./pack { Limits }
 import ./search { Outcome }
 
 // Returns the indexes of those varyings. The list has been packed, so following the advice always
@@ -19,8 +19,8 @@ pub fn splits(varyings: [Varying], limits: Limits, earlier: Earlier) -> Outcome<
 // The varyings don't fit as they're declared.
 type Problem { varyings: [Varying], limits: Limits, earlier: read Earlier }
 
-// Varyings that it's enough to permit splitting, and how they're all packed then.
-data Enough { permitted: List<Int>, packing: Packing }
+// Varyings that it's enough to permit splitting, and those of them that are then split.
+data Enough { permitted: List<Int>, split: List<Int> }
 
 // A series of tries shares one search's steps. A try can take long even if its search takes back no
 // move, so it also pays a fee.
@@ -93,14 +93,14 @@ fn permit_next_choice(edit trial: List<Varying>, indexes: [Int]) {
 // Of the varyings that the packing did split, a binary search finds how many of the first are
 // enough. If no number is, they all keep their permission.
 fn Problem.shortest_prefix(self, enough: Enough) -> List<Int> {
-  split = enough.permitted.filter(index => enough.packing.layout.is_split(index))
+  Enough { permitted, split } = enough
   var low = 1, high = split.size + 1
   while low < high {
     middle = (low + high) / 2
     if @fits_with(split[..middle]) { high = middle } else { low = middle + 1 }
   }
 
-  if high <= split.size { copy split[..high] } else { copy enough.permitted }
+  if high <= split.size { copy split[..high] } else { copy permitted }
 }
 
 // Leaves out each varying that the rest fit without splitting, from the last to the first. A try
@@ -141,7 +141,7 @@ fn Problem.pack_with(self, permitted: [Int]) -> Outcome<Enough> {
     return if shortage.is_certain(@limits) { :impossible } else { :gave_up }
   }
 
-  :found(Enough { permitted, packing })
+  :found(Enough { permitted, split: permitted.filter(index => packing.layout.is_split(index)) })
 }
 
 fn Problem.fits_with(self, permitted: [Int]) -> Bool {

@@ -37,7 +37,7 @@ These are the ones that neither SPEC.md nor README.md gives.
   the slots, from the first that isn't reserved to the last one that's used.
 - Duplicates that differ in type or are blended differently are refused, even if they're unused.
 - A duplicate that nobody reads is removed like any other output, and its `indexed` and `split` don't
-  count. A merged value is indexed if any of its other names is.
+  count. Of the names that are read, any one makes the merged value indexed.
 
 ### Packing and splitting
 - Unless a value is kept, each blending mode has a run of slots to itself: the smooth ones first,
